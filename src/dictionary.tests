@@ -1,0 +1,36 @@
+fn parse_rows(rows: Str) -> Dictionary { parse("word,replacement,cost\n{rows}") }
+
+test "reads words, replacements and costs" {
+  words = parse_rows("服务器,伺服器,2.5\n内,內,-1\n")
+  expect words.entries.get("服务器") == Entry { replacement: "伺服器", cost: 2_500_000, line: 2 }
+  expect words.entries.get("内") == Entry { replacement: "內", cost: -1_000_000, line: 3 }
+  expect words.word_lengths == [1, 3]
+}
+
+test "an empty replacement keeps the word" {
+  expect parse_rows("存在,,1").entries.get("存在")?.replacement == "存在"
+}
+
+test "reads what a spreadsheet saves" {
+  words = parse("\u{feff}Cost,Note,Word,Replacement\r\n\r\n 3 ,\"a, b\",内存\u{3000},記憶體\r\n")
+  expect words.entries.get("内存") == Entry { replacement: "記憶體", cost: 3_000_000, line: 3 }
+}
+
+test "a character with a variation selector counts once" {
+  expect parse_rows("葛\u{e0100}𠮷,,1").word_lengths == [2]
+}
+
+test "a mistake is reported with its line" {
+  expect parse(each("", "内存,記憶體,1")) fails Invalid { line: 1, problem: :no_header }
+  expect parse_rows(" ,a,1") fails Invalid { line: 2, problem: :empty_word }
+  expect parse_rows("a,b") fails Invalid { line: 2, problem: :not_csv(:wrong_cell_count) }
+  expect parse_rows("a,b,1\nc,d,1\na,e,2") fails Invalid { line: 4, problem: :repeated_word(2) }
+}
+
+test "a cost is never guessed or rounded" {
+  written = each("", "cheap", "0.0000001", "1e13")
+  expect parse_rows("a,b,{written}") fails Invalid { line: 2, problem: :bad_cost }
+}
+
+expect parse_rows("a,,2\nb,,7.5").default_unknown_cost() == cost.of(8.5)
+expect parse_rows("").default_unknown_cost() == cost.one
