@@ -1,0 +1,33 @@
+// Builds the program's own values for tests.
+import ./cost
+import ./dictionary
+import ./lattice { Lattice, Piece }
+import ./model { Division, Sample, Word }
+
+// Rows are separated by spaces, as in "内存,記憶體,1 存在,,1".
+pub fn lattice_of(sentence: Str, rows: Str) -> Lattice {
+  words = dictionary.parse("word,replacement,cost\n" + rows.replace(" ", "\n"))
+  Lattice.new(sentence, words, words.default_unknown_cost())
+}
+
+pub fn sample_lattice(sample: Sample) -> Lattice {
+  Lattice.new(sample.sentence(), dictionary.parse(sample.csv()), sample.unknown_cost * cost.one)
+}
+
+// A path in the model's terms.
+pub fn as_division(whole: Lattice, path: [Piece]) -> Division {
+  words = path.map(piece => Word {
+    source: whole.characters[piece.start..piece.end].join(""),
+    output: piece.output,
+    cost: Int(piece.cost / cost.one),
+    is_missing: piece.is_missing,
+  })
+
+  Division { words }
+}
+
+// Writes pieces as in "内存|在?", where ? marks a missing character.
+pub fn spelled(whole: Lattice, pieces: [Piece]) -> Text {
+  words = as_division(whole, pieces).words
+  words.map(word => if word.is_missing { "{word.source}?" } else { word.source }).join("|")
+}

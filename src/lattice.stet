@@ -1,0 +1,90 @@
+// All the ways to divide a text. Positions count the characters that a reader sees, so a boundary
+// never separates a character from its accent or variation selector.
+import unicode
+import ./cost { Cost }
+import ./dictionary { Dictionary }
+
+// A dictionary word at one place in the text, or a missing character that passes through.
+pub data Piece { start: Size, end: Size, output: Text, cost: Cost, is_missing: Bool = false }
+  where start < end
+
+pub type Lattice { pub readonly characters: List<Text>, pub readonly pieces: List<Piece> }
+  claim every piece in @pieces { piece.end <= @characters.size }
+  claim every j in 0..@pieces.size {
+    every i in 0..j { @pieces[i].start <= @pieces[j].start }
+  }
+  // A missing character passes through unchanged.
+  claim every piece in @pieces {
+    if piece.is_missing {
+      piece.end == piece.start + 1 and piece.output == @characters[piece.start]
+    }
+  }
+
+pub fn Lattice.new(sentence: Str, words: Dictionary, unknown_cost: Cost) -> Lattice {
+  var characters = List<Text>()
+  for character in unicode.graphemes(sentence) { characters.push(character) }
+
+  var pieces = find_words(characters, words)
+  is_stranded = find_stranded(characters.size, pieces)
+  for start, output in characters {
+    if is_stranded[start] {
+      pieces.push(Piece { start, end: start + 1, output, cost: unknown_cost, is_missing: true })
+    }
+  }
+
+  pieces.sort_by_int(piece => piece.start)
+  Lattice { characters, pieces }
+}
+
+pub fn Lattice.length(self) -> Size { @characters.size }
+
+pub fn Lattice.source(self) -> Text { @characters.join("") }
+
+fn find_words(characters: [Text], words: Dictionary) -> List<Piece> {
+  claim every piece in result { piece.end <= characters.size and not piece.is_missing }
+
+  var found = List<Piece>()
+  for start in 0..characters.size {
+    for length in words.word_lengths {
+      end = start + length
+      if end > characters.size { break }
+      if words.entries.get(characters[start..end].join("")) is some(entry) {
+        found.push(Piece { start, end, output: entry.replacement, cost: entry.cost })
+      }
+    }
+  }
+
+  found
+}
+
+// Says of each character whether it may pass through. It has to lie in a gap that starts where a
+// word ends, ends where one starts, and holds no whole word. The text's own ends bound gaps too.
+// So every piece is part of a complete division, and no word is offered as missing characters
+// unless other words strand each of them.
+fn find_stranded(length: Size, words: [Piece]) -> List<Bool> {
+  var is_word_end = List.filled(length + 1, false)
+
+  // The first start and the first end among the words that start at a position or after it.
+  var first_start = List.filled(length + 1, Int(length))
+  var first_end = List.filled(length + 1, length + 1)
+  for word in words {
+    is_word_end[word.end] = true
+    first_start[word.start] = word.start
+    first_end[word.start] = min(first_end[word.start], word.end)
+  }
+
+  for at in reverse 0..length {
+    first_start[at] = min(first_start[at], first_start[at + 1])
+    first_end[at] = min(first_end[at], first_end[at + 1])
+  }
+
+  // It's enough to try the narrowest gap around each character.
+  var is_stranded = List<Bool>(), gap_start = 0
+  for at in 0..length {
+    if is_word_end[at] { gap_start = at }
+    gap_end = first_start[at + 1]
+    is_stranded.push(first_end[gap_start] > gap_end)
+  }
+
+  is_stranded
+}

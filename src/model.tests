@@ -1,0 +1,86 @@
+// Small sample inputs, and a slow model of their divisions that's written from SPEC.md and
+// NOTES.md. It calls none of the program's code.
+import random
+
+pub data Word { source: Text, output: Text, cost: Int, is_missing: Bool = false }
+pub data Sample { characters: List<Text>, words: List<Word>, unknown_cost: Int }
+pub data Division { words: List<Word> }
+
+pub const sample_count = 1500
+
+// With so few characters, words overlap, and different divisions often spell the same wording.
+const alphabet: List<Text> = ["内", "存", "a"]
+
+fn draw_characters(edit rng: random.Rng, most: Int) -> List<Text> {
+  List.filled_by(1 + rng.below(most), _ => alphabet[rng.below(alphabet.size)])
+}
+
+pub fn sample(seed: Int) -> Sample {
+  var rng = random.new(u64(seed)), words = List<Word>()
+  for _ in 0..rng.below(24) {
+    source = draw_characters(edit rng, 3).join("")
+    output = if rng.below(3) == 0 { draw_characters(edit rng, 3).join("") } else { source }
+    if not words.any(word => word.source == source) {
+      words.push(Word { source, output, cost: rng.below(7) - 1 })
+    }
+  }
+
+  Sample { characters: draw_characters(edit rng, 9), words, unknown_cost: rng.below(7) }
+}
+
+pub fn Sample.sentence(self) -> Text { @characters.join("") }
+
+pub fn Sample.csv(self) -> Text {
+  "word,replacement,cost\n" + @words.map(w => "{w.source},{w.output},{w.cost}\n").join("")
+}
+
+fn Sample.word_at(self, start: Int, end: Int) -> Word? {
+  @words.first_where(word => word.source == @characters[start..end].join(""))
+}
+
+fn Sample.is_gap(self, from: Int, to: Int) -> Bool {
+  length = @characters.size
+  follows_word = from == 0 or any start in 0..from { @word_at(start, from) is not none }
+  precedes_word = to == length or any end in to..=length { @word_at(to, end) is not none }
+  holds_word = any start in from..to {
+    any end in start..=to { @word_at(start, end) is not none }
+  }
+
+  follows_word and precedes_word and not holds_word
+}
+
+fn Sample.passes_through(self, at: Int) -> Bool {
+  any from in 0..=at {
+    any to in at + 1..=@characters.size { @is_gap(from, to) }
+  }
+}
+
+// Every division of the characters between two positions.
+pub fn Sample.divisions_between(self, from: Int, to: Int) -> List<Division> {
+  if from == to { return [Division { words: [] }] }
+
+  var first_words = List<Word>()
+  for end in from..=to {
+    if @word_at(from, end) is some(word) { first_words.push(word) }
+  }
+
+  if @passes_through(from) {
+    source = @characters[from]
+    first_words.push(Word { source, output: source, cost: @unknown_cost, is_missing: true })
+  }
+
+  var divisions = List<Division>()
+  for first in first_words {
+    for rest in @divisions_between(from + first.source.char_count(), to) {
+      divisions.push(Division { words: [first] + rest.words })
+    }
+  }
+
+  divisions
+}
+
+pub fn Sample.divisions(self) -> List<Division> { @divisions_between(0, @characters.size) }
+
+pub fn Division.wording(self) -> Text { @words.map(word => word.output).join("") }
+
+pub fn Division.cost(self) -> Int { @words.sum(word => word.cost) }
