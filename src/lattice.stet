@@ -88,3 +88,62 @@ fn find_stranded(length: Size, words: [Piece]) -> List<Bool> {
 
   is_stranded
 }
+
+// Cuts the text wherever no piece crosses. How one stretch is divided has no effect on another.
+pub fn Lattice.stretches(self) -> List<Lattice> {
+  var stretches = List<Lattice>(), from = 0, to = 0, first = 0
+  for index, piece in @pieces {
+    to = max(to, piece.end)
+    next = index + 1
+    if next == @pieces.size or @pieces[next].start >= to {
+      stretches.push(@part(from, to, first, next))
+      from = to
+      first = next
+    }
+  }
+
+  stretches
+}
+
+// The characters from..to, with the pieces first..next that cover them, counted from 0 again.
+fn Lattice.part(self, from: Size, to: Size, first: Size, next: Size) -> Lattice {
+  require every piece in @pieces[first..next] { from <= piece.start and piece.end <= to }
+
+  pieces = @pieces[first..next].map(piece => Piece {
+    ..piece,
+    start: piece.start - from,
+    end: piece.end - from,
+  })
+
+  Lattice { characters: @characters[from..to], pieces }
+}
+
+// The number of divisions can double with each character, so it's only counted this far.
+const most_counted = 9999
+
+pub type Count = exactly(Int) | too_many
+
+fn Count.plus(self, other: Count) -> Count {
+  if self is :exactly(a) and other is :exactly(b) and a + b <= most_counted {
+    :exactly(a + b)
+  } else {
+    :too_many
+  }
+}
+
+pub fn Count.label(self) -> Text {
+  match self {
+    :exactly(count) => "{count}"
+    :too_many => "{most_counted}+"
+  }
+}
+
+pub fn Lattice.division_count(self) -> Count {
+  var ways_to = List.filled(@length() + 1, Count.exactly(0))
+  ways_to[0] = :exactly(1)
+  for piece in @pieces {
+    ways_to[piece.end] = ways_to[piece.end].plus(ways_to[piece.start])
+  }
+
+  ways_to[@length()]
+}

@@ -34,3 +34,29 @@ test "the paths are exactly the model's divisions, and every piece is on one" {
   expect paths.map(path => as_division(whole, path)) == sample.divisions()
   expect whole.pieces.all(piece => paths.any(path => path.has(piece)))
 }
+
+test "a sentence is cut where no word crosses" {
+  stretches = lattice_of("体内存在病毒。", "体内,,1 内存,,1 存在,,1 病毒,,1").stretches()
+  expect stretches.map(stretch => stretch.source()) == ["体内存在", "病毒", "。"]
+  expect stretches.map(stretch => stretch.division_count().label()) == ["2", "1", "1"]
+}
+
+test "the stretches' divisions combine into exactly the sentence's" {
+  sample = model.sample(each(0..model.sample_count))
+  var combined: List<model.Division> = [model.Division { words: [] }]
+  for stretch in sample_lattice(sample).stretches() {
+    endings = paths_from(stretch, 0).map(path => as_division(stretch, path))
+    expect stretch.division_count() == :exactly(endings.size)
+    expect every at in 1..stretch.length() { stretch.pieces.any(p => p.start < at < p.end) }
+    combined = combined.flat_map(before => {
+      endings.map(ending => model.Division { words: before.words + ending.words })
+    })
+  }
+
+  expect combined == sample.divisions()
+}
+
+test "counting stops before it overflows" {
+  expect lattice_of("哈".repeat(19), "哈,,1 哈哈,,1").division_count().label() == "6765"
+  expect lattice_of("哈".repeat(200), "哈,,1 哈哈,,1").division_count().label() == "9999+"
+}
