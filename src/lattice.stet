@@ -40,6 +40,15 @@ pub fn Lattice.length(self) -> Size { @characters.size }
 
 pub fn Lattice.source(self) -> Text { @characters.join("") }
 
+// Whether these pieces are the lattice's, and cover each character from a position on exactly once
+// and in order.
+pub spec fn Lattice.is_path(self, path: [Piece], from: Int) -> Bool {
+  if path.size == 0 { return from == @characters.size }
+  @pieces.has(path[0]) and path[0].start == from and @is_path(path[1..], path[0].end)
+}
+
+pub spec fn Lattice.is_division(self, path: [Piece]) -> Bool { @is_path(path, 0) }
+
 fn find_words(characters: [Text], words: Dictionary) -> List<Piece> {
   claim every piece in result { piece.end <= characters.size and not piece.is_missing }
 

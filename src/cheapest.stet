@@ -1,0 +1,120 @@
+// Picks the division that the conversion uses.
+import ./cost { Cost }
+import ./lattice { Lattice, Piece }
+
+pub spec fn total_cost(path: [Piece]) -> Int {
+  if path.size == 0 { 0 } else { path[0].cost + total_cost(path[1..]) }
+}
+
+// Of divisions that tie, this picks the one with the longer word where they first differ.
+pub fn division(stretch: Lattice) -> List<Piece> {
+  claim stretch.is_division(result)
+  claim every other: List<Piece> {
+    if stretch.is_division(other) { total_cost(result) <= total_cost(other) }
+  }
+
+  routes = routes_to_end(stretch)
+  var path = List<Piece>(), at: Size = 0
+  while at < stretch.length() {
+    invariant at <= stretch.length()
+    invariant path + route_path(stretch, routes, at) == route_path(stretch, routes, 0)
+    invariant at == 0 or routes[0] is not none
+
+    first = routes[at]?.first else panic("every piece leads on to the end")
+    path.push(stretch.pieces[first])
+    at = stretch.pieces[first].end
+  }
+
+  proof route_is_real(stretch, routes, 0)
+  prove every other: List<Piece> {
+    if stretch.is_division(other) { total_cost(path) <= total_cost(other) }
+  } by {
+    route_is_cheapest(stretch, routes, other, 0)
+  }
+
+  path
+}
+
+// The cheapest way from a position to the end. `first` is the index of its first piece, if any.
+data Route { cost: Cost, first: Size? }
+
+fn routes_to_end(stretch: Lattice) -> List<Route?> {
+  claim are_real(stretch, result)
+  claim every piece in stretch.pieces { cannot_improve(result, piece) }
+
+  var routes = List<Route?>()
+  routes.grow_by(stretch.length(), none)
+  routes.push(Route { cost: 0, first: none })
+  for index, piece in reverse stretch.pieces {
+    invariant are_real(stretch, routes)
+    invariant every done in index..stretch.pieces.size {
+      cannot_improve(routes, stretch.pieces[done])
+    }
+
+    invariant every route in routes {
+      if route?.first is some(first) { first >= index }
+    }
+
+    rest = routes[piece.end] else continue
+    total = piece.cost + rest.cost
+    is_better = match routes[piece.start] {
+      some(Route { cost: best, first: some(first) }) =>
+        total < best or (total == best and piece.end > stretch.pieces[first].end)
+      else => true
+    }
+
+    if is_better { routes[piece.start] = Route { cost: total, first: index } }
+  }
+
+  routes
+}
+
+// Each route takes a piece and then another route, and costs what they do.
+spec fn are_real(stretch: Lattice, routes: [Route?]) -> Bool {
+  routes.size == stretch.characters.size + 1
+    and routes[stretch.characters.size] is some(last)
+    and last.cost == 0
+    and every at in 0..stretch.characters.size { is_real(stretch.pieces, routes, at) }
+}
+
+spec fn is_real(pieces: [Piece], routes: [Route?], at: Int) -> Bool {
+  some(some(route)) = routes.get(at) else return true
+  route.first is some(first)
+    and pieces.get(first) is some(piece)
+    and piece.start == at
+    and routes.get(piece.end) is some(some(rest))
+    and route.cost == piece.cost + rest.cost
+}
+
+spec fn cannot_improve(routes: [Route?], piece: Piece) -> Bool {
+  some(some(rest)) = routes.get(piece.end) else return true
+  routes[piece.start] is some(route) and route.cost <= piece.cost + rest.cost
+}
+
+spec fn route_path(stretch: Lattice, routes: [Route?], at: Int) -> [Piece] {
+  decreases routes.size - at
+
+  some(some(Route { first: some(first), .. })) = routes.get(at) else return []
+  piece = stretch.pieces.get(first) else return []
+  if at < piece.end < routes.size { [piece] + route_path(stretch, routes, piece.end) } else { [] }
+}
+
+proof fn route_is_real(stretch: Lattice, routes: [Route?], at: Int) {
+  require are_real(stretch, routes), 0 <= at < routes.size, routes[at] is not none
+  claim stretch.is_path(route_path(stretch, routes, at), at)
+  claim routes[at] is some(route) and route.cost == total_cost(route_path(stretch, routes, at))
+  decreases routes.size - at
+
+  if at < stretch.characters.size and routes[at]?.first is some(first) {
+    prove is_real(stretch.pieces, routes, at)
+    route_is_real(stretch, routes, stretch.pieces[first].end)
+  }
+}
+
+proof fn route_is_cheapest(stretch: Lattice, routes: [Route?], path: [Piece], at: Int) {
+  require are_real(stretch, routes), stretch.is_path(path, at)
+  require every piece in stretch.pieces { cannot_improve(routes, piece) }
+  claim routes.get(at) is some(some(route)) and route.cost <= total_cost(path)
+
+  if path.size > 0 { route_is_cheapest(stretch, routes, path[1..], path[0].end) }
+}
