@@ -18,7 +18,5 @@ test "a tie goes to the longer word" {
 test "picks the model's cheapest division" {
   sample = model.sample(each(0..model.sample_count))
   whole = sample_lattice(sample)
-  divisions = sample.divisions()
-  best = divisions.min_by(one => (one.cost(), one.words.map(word => -word.source.char_count())))
-  expect best == as_division(whole, division(whole))
+  expect as_division(whole, division(whole)) == sample.cheapest()
 }

@@ -81,6 +81,12 @@ pub fn Sample.divisions_between(self, from: Int, to: Int) -> List<Division> {
 
 pub fn Sample.divisions(self) -> List<Division> { @divisions_between(0, @characters.size) }
 
+pub fn Sample.cheapest(self) -> Division {
+  divisions = @divisions()
+  divisions.min_by(one => (one.cost(), one.words.map(word => -word.source.char_count())))
+    else panic("every sentence has a division")
+}
+
 pub fn Division.wording(self) -> Text { @words.map(word => word.output).join("") }
 
 pub fn Division.cost(self) -> Int { @words.sum(word => word.cost) }
