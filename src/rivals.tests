@@ -1,0 +1,37 @@
+import ./fixtures { lattice_of, sample_lattice }
+import ./model
+
+fn rivals_of(sentence: Str, rows: Str) -> List<Text> {
+  stretch = reading.Reading.new(lattice_of(sentence, rows)).stretches[0]
+  of(stretch).cheapest.map(rival => "{rival.wording} {rival.margin()}")
+}
+
+test "a rival is found behind cheaper divisions that change nothing" {
+  rows = "体,體,2 内,內,2 存,,2 在,,2 体内,體內,1 存在,,1 内存,記憶體,20.5"
+  expect rivals_of("体内存在", rows) == ["體記憶體在 +22.5"]
+}
+
+expect rivals_of("内存在", "内存,記憶體,1 存在,,1") == ["内存在 tie"]
+
+test "lists the model's cheapest other wordings" {
+  sample = model.sample(each(0..model.sample_count))
+  var from = 0
+  for stretch in reading.Reading.new(sample_lattice(sample)).stretches {
+    to = from + stretch.lattice.length()
+    divisions = sample.divisions_between(from, to).sorted_by(division => division.cost())
+    var extra_costs = Map<Text, Cost>()
+    for division in divisions.filter(one => one.wording() != stretch.wording.text) {
+      extra = division.cost() - divisions[0].cost()
+      _ = extra_costs.get_or_insert(division.wording(), extra * cost.one)
+    }
+
+    found = of(stretch)
+    expect found.has_more == (extra_costs.size > 3)
+    expect found.cheapest.map(rival => rival.extra_cost) == extra_costs.values().first_items(3)
+    for rival in found.cheapest {
+      expect extra_costs.swap_remove(rival.wording) == rival.extra_cost
+    }
+
+    from = to
+  }
+}
