@@ -1,0 +1,38 @@
+import ./fixtures { lattice_of, sample_lattice, spelled }
+import ./model
+
+// The first stretch's lanes, from the top down.
+fn lanes_of(sentence: Str, rows: Str) -> List<Text> {
+  stretch = reading.Reading.new(lattice_of(sentence, rows)).stretches[0]
+  placed = place(stretch).sorted_by(one => (one.lane, one.piece.start))
+  placed.group_by(one => one.lane).map((lane, members) => {
+    "{lane} {spelled(stretch.lattice, members.map(one => one.piece))}"
+  })
+}
+
+test "a detour that changes the wording goes above, and harmless ones share a lane below" {
+  rows = "体,體,2 内,內,2 存,,2 在,,2 体内,體內,1 存在,,1 内存,記憶體,2"
+  expect lanes_of("体内存在", rows) == ["-1 体|内存|在", "0 体内|存在", "1 体|内|存|在"]
+}
+
+test "a long detour arches over a short one" {
+  expect lanes_of("abcd", "a,,1 b,,1 c,,1 d,,1 abcd,X,9 bc,Y,9")
+    == ["-2 abcd", "-1 bc", "0 a|b|c|d"]
+}
+
+test "a collapsed stretch has one lane" {
+  expect lanes_of("研究生命", "研究生,,2 研究,,1 生命,,1 命,,1") == ["0 研究|生命"]
+}
+
+test "an open stretch places every piece, and none overlaps another in its lane" {
+  sample = model.sample(each(0..model.sample_count))
+  for stretch in reading.Reading.new(sample_lattice(sample)).stretches.filter(one => one.is_open) {
+    placed = place(stretch)
+    expect stretch.lattice.pieces.all(piece => placed.any(one => one.piece == piece))
+    for index, a in placed {
+      for b in placed[..index] {
+        expect a.lane != b.lane or a.piece.end <= b.piece.start or b.piece.end <= a.piece.start
+      }
+    }
+  }
+}
