@@ -40,6 +40,10 @@ pub fn Lattice.length(self) -> Size { @characters.size }
 
 pub fn Lattice.source(self) -> Text { @characters.join("") }
 
+pub fn Lattice.source_of(self, piece: Piece) -> Text {
+  @characters[piece.start..piece.end].join("")
+}
+
 // Whether these pieces are the lattice's, and cover each character from a position on exactly once
 // and in order.
 pub spec fn Lattice.is_path(self, path: [Piece], from: Int) -> Bool {

@@ -1,0 +1,107 @@
+// The geometry of one stretch, in pixels. Its paths start at (0, 0) and end at (width, 0).
+//
+// Each piece is a card that spans its characters' columns. Links join its two ends to the junctions
+// at its boundaries, so a path can only go on from a card to one that starts where it ended.
+import ./lanes { Placed }
+import ./lattice { Piece }
+import ./measure
+import ./reading { Stretch }
+
+pub const card_height = 48
+const card_padding = 8
+const lane_height = 68
+
+pub data Point { x: Int, y: Int }
+
+// `entry` and `exit` are the junctions that its links lead to, and `y` is its middle.
+pub data Card {
+  piece: Piece,
+  source: Text,
+  left: Int,
+  right: Int,
+  y: Int,
+  entry: Point,
+  exit: Point,
+}
+
+// `boundaries` has the x of each position in the source.
+pub data Figure { cards: List<Card>, boundaries: List<Int> }
+
+pub fn Figure.new(stretch: Stretch) -> Figure {
+  placed = lanes.place(stretch)
+  spacing = spacing_of(stretch)
+  boundaries = space_columns(stretch, placed, spacing)
+  junctions = Junctions.new(stretch, placed)
+  cards = placed.map(Placed { piece, lane } => Card {
+    piece,
+    source: stretch.lattice.source_of(piece),
+    left: boundaries[piece.start] + spacing.link,
+    right: boundaries[piece.end] - spacing.link,
+    y: lane * lane_height,
+    entry: Point { x: boundaries[piece.start], y: junctions.lane(piece.start, lane) * lane_height },
+    exit: Point { x: boundaries[piece.end], y: junctions.lane(piece.end, lane) * lane_height },
+  })
+
+  Figure { cards, boundaries }
+}
+
+pub fn Figure.width(self) -> Int { @boundaries[@boundaries.size - 1] }
+
+pub fn Figure.top(self) -> Int {
+  (@cards.map(card => card.y).min() else panic("a stretch has a card")) - card_height / 2
+}
+
+pub fn Figure.bottom(self) -> Int {
+  (@cards.map(card => card.y).max() else panic("a stretch has a card")) + card_height / 2
+}
+
+// The room on each side of a card's text, and then on each side of the card.
+data Spacing { padding: Int, link: Int }
+
+fn spacing_of(stretch: Stretch) -> Spacing {
+  if stretch.is_open { return Spacing { padding: card_padding, link: 20 } }
+
+  // Characters that no word touches sit side by side, so that a name such as iPad reads as one.
+  if stretch.lattice.pieces.all(piece => piece.is_missing) {
+    return Spacing { padding: 3, link: 0 }
+  }
+
+  Spacing { padding: card_padding, link: 7 }
+}
+
+// Makes each column just wide enough for its share of every card that spans it.
+fn space_columns(stretch: Stretch, placed: [Placed], spacing: Spacing) -> List<Int> {
+  var widths = List.filled(stretch.lattice.length(), 0)
+  for Placed { piece, .. } in placed {
+    source_width = measure.width(stretch.lattice.source_of(piece), :source)
+    text_width = max(source_width, measure.width(piece.output, :output))
+    share = (text_width + 2 * (spacing.padding + spacing.link)).ceil_div(piece.end - piece.start)
+    for at in piece.start..piece.end { widths[at] = max(widths[at], share) }
+  }
+
+  var boundaries: List<Int> = [0]
+  for at, width in widths { boundaries.push(boundaries[at] + width) }
+  boundaries
+}
+
+// Paths meet in the middle lane at a boundary of the chosen division. At any other, each side has
+// a junction of its own, in the innermost lane that has a piece starting or ending there.
+type Junctions { on_middle: Set<Size>, depths: Map<(Size, Int), Int> }
+
+fn Junctions.new(stretch: Stretch, placed: [Placed]) -> Junctions {
+  var depths = Map<(Size, Int), Int>()
+  for Placed { piece, lane } in placed {
+    for at in [piece.start, piece.end] {
+      edit depth = depths.get_or_insert((at, lane.sign()), lane.abs())
+      depth = min(depth, lane.abs())
+    }
+  }
+
+  Junctions { on_middle: lanes.chosen_boundaries(stretch), depths }
+}
+
+fn Junctions.lane(self, at: Size, card_lane: Int) -> Int {
+  if @on_middle.has(at) { return 0 }
+  side = card_lane.sign()
+  side * (@depths.get((at, side)) else panic("both ends of every piece were recorded"))
+}

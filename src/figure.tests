@@ -1,0 +1,70 @@
+import ./cost
+import ./fixtures { sample_lattice }
+import ./model { Division, Word }
+
+// Follows the links as a reader would, by where they are drawn alone.
+fn walks(cards: [Card], from: Point, goal: Point) -> List<Division> {
+  if from == goal { return [Division { words: [] }] }
+
+  next = cards.filter(card => card.entry == from)
+  expect not next.is_empty()
+  next.flat_map(card => {
+    word = Word {
+      source: card.source,
+      output: card.piece.output,
+      cost: Int(card.piece.cost / cost.one),
+      is_missing: card.piece.is_missing,
+    }
+
+    walks(cards, card.exit, goal).map(rest => Division { words: [word] + rest.words })
+  })
+}
+
+const origin = Point { x: 0, y: 0 }
+
+test "every path is one of the model's divisions, and an open stretch draws them all" {
+  sample = model.sample(each(0..model.sample_count))
+  var from = 0
+  for stretch in reading.Reading.new(sample_lattice(sample)).stretches {
+    to = from + stretch.lattice.length()
+    divisions = sample.divisions_between(from, to)
+    drawn = Figure.new(stretch)
+    paths = walks(drawn.cards, origin, Point { x: drawn.width(), y: 0 })
+    expect paths.all(path => divisions.has(path))
+    expect if stretch.is_open { divisions.all(one => paths.has(one)) } else { paths.size == 1 }
+    for card in drawn.cards {
+      expect card.entry == origin or drawn.cards.any(other => other.exit == card.entry)
+    }
+
+    from = to
+  }
+}
+
+test "a path that never goes above the middle has the chosen wording" {
+  sample = model.sample(each(0..model.sample_count))
+  for stretch in reading.Reading.new(sample_lattice(sample)).stretches {
+    drawn = Figure.new(stretch)
+    lower = drawn.cards.filter(card => card.y >= 0)
+    for path in walks(lower, origin, Point { x: drawn.width(), y: 0 }) {
+      expect path.wording() == stretch.wording.text
+    }
+  }
+}
+
+test "a card holds its text, and hides no other card or junction" {
+  sample = model.sample(each(0..model.sample_count))
+  for stretch in reading.Reading.new(sample_lattice(sample)).stretches {
+    cards = Figure.new(stretch).cards
+    for index, card in cards {
+      expect card.right - card.left > measure.width(card.piece.output, :output)
+      expect card.right - card.left > measure.width(card.source, :source)
+      for other in cards[..index].filter(one => (one.y - card.y).abs() <= card_height) {
+        expect other.right < card.left or card.right < other.left
+      }
+
+      for junction in cards.map(other => other.entry) {
+        expect junction.y != card.y or not (card.left < junction.x < card.right)
+      }
+    }
+  }
+}
