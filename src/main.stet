@@ -8,18 +8,23 @@ import unicode
 import ./cost
 import ./dictionary { Dictionary }
 import ./lattice { Lattice }
+import ./page
 import ./reading { Reading }
 import ./report
 
-// Shows where word boundaries change the conversion of unspaced sentences. DICTIONARY is CSV with
+// Draws where word boundaries change the conversion of unspaced sentences. DICTIONARY is CSV with
 // the columns word, replacement and cost. SENTENCES has one on each line, and is standard input if
 // it's left out.
 data Options {
   dictionary: cli.File,
   sentences: cli.FileOrDash?,
   out: cli.File?,               // save the result here instead of printing it
+  text: Bool,                   // write the conversion as text instead of SVG
+  width: Width = 1200,          // wrap rows at N pixels
   unknown_cost: cost.Written?,  // cost of a missing character (default: the dearest word's + 1)
 }
+
+type Width = Int where it >= 1
 
 Options is cli.Cli {
   dictionary as "DICTIONARY",
@@ -63,7 +68,12 @@ fn run(options: Options) {
 
   unknown_cost = options.unknown_cost.map(cost.of) else words.default_unknown_cost()
   readings = sentences.map(sentence => Reading.new(Lattice.new(sentence, words, unknown_cost)))
-  output = readings.map(report.text).join("")
+  output = if options.text {
+    readings.map(report.text).join("")
+  } else {
+    page.svg(readings, options.width)
+  }
+
   io.save_or_print(out, add => add(output)) catch e { fail Failure.write_failed("{e}") }
 }
 

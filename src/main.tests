@@ -16,23 +16,35 @@ fn refusal(exit_code: u8, message: Str) -> CommandResult {
 
 test "converts a file, and lists the other wordings" with scenarios {
   with_tool(() => {
-    expect run_command("words in")
+    expect run_command("--text words in")
       == CommandResult { stdout: "病人體內存在病毒。\n  体内存在: 體內存在 | 體記憶體在 (+4.5)\n" }
   })
 }
 
 test "reads standard input, and skips a byte-order mark and blank lines" with scenarios {
   with_tool(() => {
-    expect run_command(each("words", "words -"), input: "\u{feff}软件\r\n\u{3000}\n\n 8G 内存")
-      == CommandResult { stdout: "軟體\n 8G 記憶體\n  内存: 記憶體 | 內存 (+6)\n" }
+    expect run_command(
+      each("--text words", "--text words -"),
+      input: "\u{feff}软件\r\n\u{3000}\n\n 8G 内存",
+    ) == CommandResult { stdout: "軟體\n 8G 記憶體\n  内存: 記憶體 | 內存 (+6)\n" }
   })
 }
 
 test "--unknown-cost can change the choice" with scenarios {
   with_tool(() => {
     write_file("few", "word,replacement,cost\n体内,體內,3\n内存,記憶體,3\n存在,,3\n")
-    expect run_command("few in").stdout.starts_with("病人體內存在")
-    expect run_command("few in --unknown-cost 1.25").stdout.starts_with("病人体記憶體在")
+    expect run_command("--text few in").stdout.starts_with("病人體內存在")
+    expect run_command("--text few in --unknown-cost 1.25").stdout.starts_with("病人体記憶體在")
+  })
+}
+
+test "draws a picture, which grows if a stretch doesn't fit" with scenarios {
+  with_tool(() => {
+    expect run_command("words in").stdout.contains("viewBox=\"0 0 1200 ")
+    expect run_command("words in --width 600").stdout.contains("viewBox=\"0 0 600 ")
+    expect run_command("words in --width 1").stdout.contains("viewBox=\"0 0 448 ")
+    expect run_command("words in --width 0").exit_code == 2
+    expect run_command("words", input: "").stdout.ends_with("</svg>\n")
   })
 }
 

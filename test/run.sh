@@ -21,7 +21,7 @@ expect_text() {
 printf 'word,replacement,cost\n内存,記憶體,1\n存在,,2\n' > words
 printf '内存在\n' > in
 expect_exit 0 "$PROGRAM" words in -o saved
-expect_text saved '内存在: 記憶體在 | 内存在 (+1)'
+expect_text saved '≠ 内存在 +1'
 
 expect_exit 0 "$PROGRAM" words < in
 diff saved out
