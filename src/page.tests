@@ -13,6 +13,12 @@ test "an open stretch has a panel, with its wordings and the word that changes t
   expect drawn.contains(">✓ 體內存在 2<") and drawn.contains(">≠ 體記憶體在 +4<")
 }
 
+test "a word isn't blamed for the change that the one before it makes" {
+  drawn = picture("息肉", "息肉,瘜肉,1 息,,1 肉,,1")
+  expect drawn.count("class='card other above rewording'") == 1
+  expect drawn.count("class='card other above'") == 1
+}
+
 test "a collapsed stretch shows one division, and counts them all" {
   drawn = picture("研究生命", "研究生,,2 研究,,1 生命,,1 命,,1")
   expect not drawn.contains("class='panel'")

@@ -6,7 +6,7 @@ pub spec fn spelled_by(path: [Piece]) -> [u8] {
 }
 
 // The chosen wording, and the byte of it that each position in the source corresponds to. A
-// position has none if no path to it spells the start of that wording.
+// position has none if no path to it spells the start of that wording, and none from it the end.
 pub type Alignment { pub readonly text: Text, offsets: List<Size?> }
 
 pub fn align(stretch: Lattice, chosen: [Piece]) -> Alignment {
@@ -35,6 +35,16 @@ pub fn align(stretch: Lattice, chosen: [Piece]) -> Alignment {
     from = offsets[piece.start] else continue
     if offsets[piece.end] is none and text.bytes[from..].starts_with(piece.output) {
       offsets[piece.end] = from + piece.output.size
+    }
+  }
+
+  // Aligning from the end too keeps a piece from being blamed for the one before it.
+  for piece in reverse stretch.pieces {
+    invariant offsets[0] == 0 and offsets[stretch.length()] == text.size
+
+    to = offsets[piece.end] else continue
+    if offsets[piece.start] is none and text.bytes[..to].ends_with(piece.output) {
+      offsets[piece.start] = to - piece.output.size
     }
   }
 
