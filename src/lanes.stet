@@ -77,9 +77,10 @@ fn sort_into_sides(stretch: Stretch, boundaries: Set<Size>) -> (List<Piece>, Lis
 // Pieces that follow one another in a detour, and so read best in one lane.
 data Run { start: Size, end: Size, pieces: List<Piece> }
 
+// The shortest piece continues the run that was extended last, so that runs nest and seldom cross.
 fn join_into_runs(pieces: [Piece], boundaries: Set<Size>) -> List<Run> {
   var runs = List<Run>(), ending_at = Map<Size, List<Size>>()
-  for piece in pieces {
+  for piece in pieces.sorted_by(one => (one.start, one.end)) {
     index = ending_at.get_or_insert(piece.start, []).pop() else runs.size
     if index == runs.size {
       runs.push(Run { start: piece.start, end: piece.start, pieces: [] })

@@ -20,6 +20,11 @@ test "a long detour arches over a short one" {
     == ["-2 abcd", "-1 bc", "0 a|b|c|d"]
 }
 
+test "runs that meet are nested" {
+  expect lanes_of("工程序号", "工,,1 程序,程式,1 号,,1 工程,,5 序号,,5")
+    == ["-2 工程|序号", "-1 程?|序?", "0 工|程序|号"]
+}
+
 test "a collapsed stretch has one lane" {
   expect lanes_of("研究生命", "研究生,,2 研究,,1 生命,,1 命,,1") == ["0 研究|生命"]
 }
