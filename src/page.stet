@@ -2,6 +2,7 @@
 import markup
 import ./cost
 import ./drawing { Block, label, rect }
+import ./legend
 import ./measure
 import ./reading { Reading }
 
@@ -11,12 +12,20 @@ const margin = 32
 // Rows wrap between stretches. The page grows if a single stretch is wider than it.
 pub fn svg(sentences: [Reading], width: Int) -> Text {
   var page = Page { row_limit: width - 2 * margin, width }
+  page.add_legend()
   for index, sentence in sentences { page.add_sentence(index + 1, sentence) }
   page.finish()
 }
 
 // `bottom` is where the page has been filled to.
-type Page { row_limit: Int, width: Int, bottom: Int = 0, shapes: List<Html> = [] }
+type Page { row_limit: Int, width: Int, bottom: Int = 20, shapes: List<Html> = [] }
+
+fn Page.add_legend(edit self) {
+  entries = legend.entries()
+  for (from, to) in wrap(entries.map(entry => entry.width), @row_limit) {
+    @add_row(entries[from..to], gap: 8)
+  }
+}
 
 fn Page.add_sentence(edit self, number: Int, sentence: Reading) {
   open =

@@ -35,5 +35,7 @@ test "a sentence or a replacement can't add markup, or characters that XML forbi
   expect not drawn.contains(each("<b>", "<script>", "\u{1}"))
 }
 
+expect svg([], 1200).contains(">not in the dictionary<")
+
 expect wrap([4, 6, 1, 20, 3], 10) == [(0, 2), (2, 3), (3, 4), (4, 5)]
 expect wrap([], 10).is_empty()
