@@ -2,6 +2,7 @@
 //
 // Each piece is a card that spans its characters' columns. Links join its two ends to the junctions
 // at its boundaries, so a path can only go on from a card to one that starts where it ended.
+import ./cost
 import ./lanes { Placed }
 import ./lattice { Piece }
 import ./measure
@@ -74,7 +75,11 @@ fn space_columns(stretch: Stretch, placed: [Placed], spacing: Spacing) -> List<I
   var widths = List.filled(stretch.lattice.length(), 0)
   for Placed { piece, .. } in placed {
     source_width = measure.width(stretch.lattice.source_of(piece), :source)
-    text_width = max(source_width, measure.width(piece.output, :output))
+    var text_width = max(source_width, measure.width(piece.output, :output))
+    if stretch.is_open {
+      text_width = max(text_width, measure.width(cost.text(piece.cost), :note))
+    }
+
     share = (text_width + 2 * (spacing.padding + spacing.link)).ceil_div(piece.end - piece.start)
     for at in piece.start..piece.end { widths[at] = max(widths[at], share) }
   }

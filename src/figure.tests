@@ -1,5 +1,4 @@
-import ./cost
-import ./fixtures { sample_lattice }
+import ./fixtures { lattice_of, sample_lattice }
 import ./model { Division, Word }
 
 // Follows the links as a reader would, by where they are drawn alone.
@@ -67,4 +66,10 @@ test "a card holds its text, and hides no other card or junction" {
       }
     }
   }
+}
+
+test "a card is as wide as the cost below it" {
+  stretch = reading.Reading.new(lattice_of("ab", "a,,-1234.567891 b,,1 ab,X,1")).stretches[0]
+  card = Figure.new(stretch).cards[0]
+  expect card.right - card.left > measure.width("-1234.567891", :note)
 }
