@@ -29,9 +29,21 @@ pub data Card {
 pub data Figure { cards: List<Card>, boundaries: List<Int> }
 
 pub fn Figure.new(stretch: Stretch) -> Figure {
+  // Cards that share a junction are neighbors in the source, so no path skips or repeats anything.
+  claim every a in result.cards {
+    every b in result.cards {
+      if a.exit == b.entry { a.piece.end == b.piece.start }
+    }
+  }
+
+  claim every card in result.cards {
+    (card.entry.x == 0) == (card.piece.start == 0)
+      and (card.exit.x == result.width()) == (card.piece.end == stretch.lattice.length())
+  }
+
   placed = lanes.place(stretch)
   spacing = spacing_of(stretch)
-  boundaries = space_columns(stretch, placed, spacing)
+  boundaries = boundaries_of(column_widths(stretch, placed, spacing))
   junctions = Junctions.new(stretch, placed)
   cards = placed.map(Placed { piece, lane } => Card {
     piece,
@@ -71,8 +83,10 @@ fn spacing_of(stretch: Stretch) -> Spacing {
 }
 
 // Makes each column just wide enough for its share of every card that spans it.
-fn space_columns(stretch: Stretch, placed: [Placed], spacing: Spacing) -> List<Int> {
-  var widths = List.filled(stretch.lattice.length(), 0)
+fn column_widths(stretch: Stretch, placed: [Placed], spacing: Spacing) -> List<Int> {
+  claim result.size == stretch.lattice.length() and every width in result { width > 0 }
+
+  var widths = List.filled(stretch.lattice.length(), 1)
   for Placed { piece, .. } in placed {
     source_width = measure.width(stretch.lattice.source_of(piece), :source)
     var text_width = max(source_width, measure.width(piece.output, :output))
@@ -84,9 +98,27 @@ fn space_columns(stretch: Stretch, placed: [Placed], spacing: Spacing) -> List<I
     for at in piece.start..piece.end { widths[at] = max(widths[at], share) }
   }
 
+  widths
+}
+
+fn boundaries_of(widths: [Int]) -> List<Int> {
+  proved require every width in widths { width > 0 }
+  claim result.size == widths.size + 1 and rises_from_zero(result)
+
   var boundaries: List<Int> = [0]
-  for at, width in widths { boundaries.push(boundaries[at] + width) }
+  for at, width in widths {
+    invariant boundaries.size == at + 1 and rises_from_zero(boundaries)
+
+    boundaries.push(boundaries[at] + width)
+  }
+
   boundaries
+}
+
+spec fn rises_from_zero(xs: [Int]) -> Bool {
+  xs.size > 0 and xs[0] == 0 and every j in 0..xs.size {
+    every i in 0..j { xs[i] < xs[j] }
+  }
 }
 
 // Paths meet in the middle lane at a boundary of the chosen division. At any other, each side has
