@@ -28,13 +28,11 @@ pub fn rect(classes: Str, x: Int, y: Int, width: Int, height: Int, radius: Int =
 // If other divisions are folded away, the cards look like a stack, and a note counts them all.
 fn collapsed(stretch: Stretch, layout: Figure) -> Block {
   count = stretch.lattice.division_count()
-  var shapes = List<Html>(), bottom = layout.bottom()
+  var shapes = List<Html>(), bottom = layout.bottom
   if count != :exactly(1) {
     for shift in [8, 4] {
       inset = 7 + shift
-      shapes.push(
-        rect("stack", inset, layout.top() + shift, layout.width() - 2 * inset, card_height)
-      )
+      shapes.push(rect("stack", inset, layout.top + shift, layout.width() - 2 * inset, card_height))
     }
 
     bottom += 23
@@ -44,7 +42,7 @@ fn collapsed(stretch: Stretch, layout: Figure) -> Block {
   shapes.push(paths(stretch, layout))
   Block {
     width: layout.width(),
-    top: layout.top(),
+    top: layout.top,
     bottom,
     shapes: "<g class='collapsed'>{shapes}</g>",
   }
@@ -66,8 +64,8 @@ fn opened(stretch: Stretch, layout: Figure) -> Block {
 
   inset = panel_margin + panel_padding
   width = inner_width + 2 * inset
-  top = layout.top() - ruler_height
-  caption_top = layout.bottom() + cost_height
+  top = layout.top - ruler_height
+  caption_top = layout.bottom + cost_height
   bottom = caption_top + lines.size * caption_line_height + panel_padding
   var shapes: List<Html> = [
     rect("panel", panel_margin, top, width - 2 * panel_margin, bottom - top),
@@ -94,13 +92,13 @@ fn caption(stretch: Stretch) -> List<Text> {
 }
 
 fn ruler(stretch: Stretch, layout: Figure) -> Html {
-  top = layout.top()
+  top = layout.top
   var shapes = List<Html>()
   for at, character in stretch.lattice.characters {
     (left, right) = (layout.boundaries[at], layout.boundaries[at + 1])
     shapes.push(label(character, :caption, "faint middle", (left + right) / 2, top - 13))
     if at > 0 {
-      shapes.push("<path class='guide' d='M{left} {top - 28}V{layout.bottom()}'/>")
+      shapes.push("<path class='guide' d='M{left} {top - 28}V{layout.bottom}'/>")
     }
   }
 

@@ -26,7 +26,7 @@ pub data Card {
 }
 
 // `boundaries` has the x of each position in the source.
-pub data Figure { cards: List<Card>, boundaries: List<Int> }
+pub data Figure { cards: List<Card>, boundaries: List<Int>, top: Int, bottom: Int }
 
 pub fn Figure.new(stretch: Stretch) -> Figure {
   // Cards that share a junction are neighbors in the source, so no path skips or repeats anything.
@@ -55,18 +55,12 @@ pub fn Figure.new(stretch: Stretch) -> Figure {
     exit: Point { x: boundaries[piece.end], y: junctions.lane(piece.end, lane) * lane_height },
   })
 
-  Figure { cards, boundaries }
+  ys = cards.map(card => card.y)
+  (some(highest), some(lowest)) = (ys.min(), ys.max()) else panic("a stretch has a card")
+  Figure { cards, boundaries, top: highest - card_height / 2, bottom: lowest + card_height / 2 }
 }
 
 pub fn Figure.width(self) -> Int { @boundaries[@boundaries.size - 1] }
-
-pub fn Figure.top(self) -> Int {
-  (@cards.map(card => card.y).min() else panic("a stretch has a card")) - card_height / 2
-}
-
-pub fn Figure.bottom(self) -> Int {
-  (@cards.map(card => card.y).max() else panic("a stretch has a card")) + card_height / 2
-}
 
 // The room on each side of a card's text, and then on each side of the card.
 data Spacing { padding: Int, link: Int }

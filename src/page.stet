@@ -69,12 +69,12 @@ fn cap(is_continued: Bool, x: Int) -> Block {
     "<circle class='junction' cx='{x}' r='5'/>"
   }
 
-  inner_edge = if x < cap_width / 2 { cap_width } else { 0 }
+  (from, to) = if x < cap_width / 2 { (x, cap_width) } else { (0, x) }
   Block {
     width: cap_width,
     top: -7,
     bottom: 7,
-    shapes: "<path class='lead' d='M{x} 0H{inner_edge}'/>{symbol}",
+    shapes: "<path class='lead' d='M{from} 0H{to}'/>{symbol}",
   }
 }
 
