@@ -20,3 +20,21 @@
 4. No division is cheaper than the one that's chosen.
 5. A character that my dictionary lacks comes through unchanged, and is marked.
 6. No word in the picture hides another.
+
+## Other rules
+- A stretch runs between two neighboring boundaries that no word crosses. It opens however dear its
+  other wording is.
+- Of divisions that tie, the one with the longer word where they first differ is chosen.
+- A character is what a reader sees as one, with any accent or variation selector. Words match
+  exactly, with no normalization.
+- Punctuation, spaces and Latin letters are characters like any other, so they're marked unless the
+  dictionary lists them.
+- Blank lines are skipped, and sentences are numbered without them. Spaces around a dictionary cell
+  are dropped.
+- A cost may be negative, and has at most six decimal places. One with more is refused.
+- An open stretch lists its three cheapest other wordings, and then … if it has more. A collapsed
+  one counts its divisions up to 9999.
+- A word that's in both a harmless detour and one that changes the wording is drawn on both sides.
+- A row never breaks inside a stretch. The picture grows past `--width` to hold one.
+- A control character that XML forbids is drawn as U+FFFD. `--text` leaves it as it is.
+- `-o` is refused if it's the same file as DICTIONARY or SENTENCES.
