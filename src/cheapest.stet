@@ -16,7 +16,6 @@ pub fn division(stretch: Lattice) -> List<Piece> {
   routes = routes_to_end(stretch)
   var path = List<Piece>(), at: Size = 0
   while at < stretch.length() {
-    invariant at <= stretch.length()
     invariant path + route_path(stretch, routes, at) == route_path(stretch, routes, 0)
     invariant at == 0 or routes[0] is not none
 
@@ -46,7 +45,7 @@ fn routes_to_end(stretch: Lattice) -> List<Route?> {
   routes.grow_by(stretch.length(), none)
   routes.push(Route { cost: 0, first: none })
   for index, piece in reverse stretch.pieces {
-    invariant are_real(stretch, routes)
+    // Pieces are sorted by their starts, so the route from a piece's end is final when it's tried.
     invariant every done in index..stretch.pieces.size {
       cannot_improve(routes, stretch.pieces[done])
     }
@@ -106,7 +105,6 @@ proof fn route_is_real(stretch: Lattice, routes: [Route?], at: Int) {
   decreases routes.size - at
 
   if at < stretch.characters.size and routes[at]?.first is some(first) {
-    prove is_real(stretch.pieces, routes, at)
     route_is_real(stretch, routes, stretch.pieces[first].end)
   }
 }

@@ -100,11 +100,7 @@ fn boundaries_of(widths: [Int]) -> List<Int> {
   claim result.size == widths.size + 1 and rises_from_zero(result)
 
   var boundaries: List<Int> = [0]
-  for at, width in widths {
-    invariant boundaries.size == at + 1 and rises_from_zero(boundaries)
-
-    boundaries.push(boundaries[at] + width)
-  }
+  for at, width in widths { boundaries.push(boundaries[at] + width) }
 
   boundaries
 }

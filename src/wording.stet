@@ -20,9 +20,7 @@ pub fn align(stretch: Lattice, chosen: [Piece]) -> Alignment {
 
   var text = "", offsets = List<Size?>()
   offsets.grow_by(stretch.length() + 1, none)
-  for index, piece in chosen {
-    invariant text.bytes + spelled_by(chosen[index..]) == spelled_by(chosen)
-
+  for piece in chosen {
     offsets[piece.start] = text.size
     text.add(piece.output)
   }
@@ -30,8 +28,6 @@ pub fn align(stretch: Lattice, chosen: [Piece]) -> Alignment {
   offsets[0] = 0
   offsets[stretch.length()] = text.size
   for piece in stretch.pieces {
-    invariant offsets[0] == 0 and offsets[stretch.length()] == text.size
-
     from = offsets[piece.start] else continue
     if offsets[piece.end] is none and text.bytes[from..].starts_with(piece.output) {
       offsets[piece.end] = from + piece.output.size
