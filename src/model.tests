@@ -81,10 +81,35 @@ pub fn Sample.divisions_between(self, from: Int, to: Int) -> List<Division> {
 
 pub fn Sample.divisions(self) -> List<Division> { @divisions_between(0, @characters.size) }
 
-pub fn Sample.cheapest(self) -> Division {
-  divisions = @divisions()
+fn cheapest_of(divisions: [Division]) -> Division {
   divisions.min_by(one => (one.cost(), one.words.map(word => -word.source.char_count())))
     else panic("every sentence has a division")
+}
+
+pub fn Sample.cheapest(self) -> Division { cheapest_of(@divisions()) }
+
+fn Sample.is_crossed(self, at: Int) -> Bool {
+  any start in 0..at {
+    any end in at + 1..=@characters.size { @word_at(start, end) is not none }
+  }
+}
+
+// The paths of the sentence's picture. A stretch whose divisions agree shows only the cheapest.
+pub fn Sample.drawn_divisions(self) -> List<Division> {
+  var drawn: List<Division> = [Division { words: [] }], from = 0
+  for to in 1..=@characters.size {
+    if @is_crossed(to) { continue }
+    var endings = @divisions_between(from, to)
+    best = cheapest_of(endings)
+    if endings.all(ending => ending.wording() == best.wording()) { endings = [best] }
+    drawn = drawn.flat_map(before => {
+      endings.map(ending => Division { words: before.words + ending.words })
+    })
+
+    from = to
+  }
+
+  drawn
 }
 
 pub fn Division.wording(self) -> Text { @words.map(word => word.output).join("") }

@@ -1,4 +1,6 @@
-import ./fixtures { lattice_of }
+import ./fixtures { lattice_of, sample_lattice }
+import ./model { Division, Sample }
+import ./viewer { Label, Shape }
 
 fn picture(sentence: Str, rows: Str) -> Text {
   svg([Reading.new(lattice_of(sentence, rows))], 1200)
@@ -39,3 +41,44 @@ expect svg([], 1200).contains(">not in the dictionary<")
 
 expect wrap([4, 6, 1, 20, 3], 10) == [(0, 2), (2, 3), (3, 4), (4, 5)]
 expect wrap([], 10).is_empty()
+
+const sentences_per_page = 3
+const page_count = model.sample_count / sentences_per_page
+
+fn samples_on(page_number: Int) -> List<Sample> {
+  List.filled_by(
+    sentences_per_page,
+    index => model.sample(page_number * sentences_per_page + index),
+  )
+}
+
+// These put one stretch on each row, a few, and all of them.
+const page_widths = [1, 300, 450, 5000]
+
+fn sample_page(page_number: Int) -> Shape {
+  sentences = samples_on(page_number).map(sample => Reading.new(sample_lattice(sample)))
+  viewer.read_svg(svg(sentences, page_widths[page_number % page_widths.size]))
+}
+
+fn labels_of(division: Division) -> List<Label> {
+  division.words.map(word => Label { source: word.source, output: word.output })
+}
+
+test "however sentences wrap, their lines lead along exactly the model's paths" {
+  page_number = each(0..page_count)
+  drawn = viewer.paths_in(sample_page(page_number))
+  expected = samples_on(page_number).map(sample => sample.drawn_divisions().map(labels_of))
+  expect drawn.map(paths => Set.of(paths)) == expected.map(paths => Set.of(paths))
+}
+
+test "a long sentence wraps to the page's width, and is followed from row to row" {
+  sentence = "用iPad和软件，".repeat(20) + "内存在。"
+  whole = lattice_of(sentence, "软件,軟體,1 内存,記憶體,1 存在,,1")
+  page = viewer.read_svg(svg([Reading.new(whole)], 500))
+  expect page.area.right == 500
+  expect page.all("converted").map(line => line.text).join("")
+    == "用iPad和軟體，".repeat(20) + "記憶體在。"
+
+  [paths] = viewer.paths_in(page) else panic("there's one sentence")
+  expect paths.map(path => path.map(word => word.source).join("")) == [sentence, sentence]
+}
