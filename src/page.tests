@@ -82,3 +82,71 @@ test "a long sentence wraps to the page's width, and is followed from row to row
   [paths] = viewer.paths_in(page) else panic("there's one sentence")
   expect paths.map(path => path.map(word => word.source).join("")) == [sentence, sentence]
 }
+
+fn expect_apart(shapes: [Shape]) {
+  for index, shape in shapes {
+    expect shapes[..index].first_where(earlier => earlier.area.overlaps(shape.area)) is none
+  }
+}
+
+fn expect_nothing_hidden(page: Shape) {
+  [paper, ..] = page.children else panic("a page has paper")
+  expect paper.area == page.area
+
+  blocks = page.children[1..]
+  expect_apart(blocks)
+  for block in blocks {
+    expect page.area.holds(block.area)
+    leaves = block.leaves()
+    for index, leaf in leaves {
+      if leaf.name != "text" { continue }
+      expect leaves[index + 1..].first_where(later => later.area.overlaps(leaf.area)) is none
+    }
+  }
+
+  expect_apart(page.all("card"))
+  for card in page.all("card") {
+    face = card.only("face").area
+    expect face.holds(card.only("source").area) and face.holds(card.only("output").area)
+  }
+
+  for stretch in page.all("open") {
+    panel = stretch.only("panel").area
+    for leaf in stretch.leaves() { expect leaf.classes.has("lead") or panel.holds(leaf.area) }
+  }
+}
+
+test "no row, panel, card or text covers another, or runs off the page" {
+  expect_nothing_hidden(sample_page(each(0..page_count)))
+}
+
+test "there's room for long texts and costs, deep stacks of lanes and large counts" {
+  sentences = [
+    lattice_of("内存在", "内存,{"記".repeat(40)},1 存在,{"x".repeat(90)},1"),
+    lattice_of("ab", "a,,9000000000000.000001 b,,9000000000000 ab,X,-9000000000000.000001"),
+    lattice_of("中华人民共和国", "中华人民共和国,C,1"),
+    lattice_of("a".repeat(12), "a,,1 aa,,3 aaa,X,4 aaaa,,5 aaaaa,Y,6"),
+    lattice_of("a".repeat(30) + "。", "a,,1 aa,,1"),
+    lattice_of("iPad 8G ".repeat(30), ""),
+  ]
+
+  page = viewer.read_svg(svg(sentences.map(whole => Reading.new(whole)), each(page_widths)))
+  expect_nothing_hidden(page)
+}
+
+test "each sentence's heading, converted text and rows come in that order down the page" {
+  page_number = each(0..page_count)
+  page = sample_page(page_number)
+  tops = page.all("heading").map(heading => heading.area.top) + [page.area.bottom]
+  for index, sample in samples_on(page_number) {
+    blocks = page.children.filter(block => tops[index] <= block.area.top < tops[index + 1])
+    section = Shape { ..page, children: blocks.sorted_by(block => block.area.top) }
+    best = sample.cheapest()
+    expect section.only("heading").text.starts_with("Sentence {index + 1}: cost {best.cost()},")
+
+    (lines, cards) = (section.all("converted"), section.all("card"))
+    expect lines.map(line => line.text).join("") == best.wording()
+    expect cards.count(card => card.classes.has("chosen")) == best.words.size
+    expect lines.all(line => cards.all(card => line.area.bottom <= card.area.top))
+  }
+}

@@ -28,12 +28,22 @@ fn Area.has(self, point: Point) -> Bool {
   @left <= point.x <= @right and @top <= point.y <= @bottom
 }
 
+pub fn Area.holds(self, other: Area) -> Bool { other.corners().all(corner => @has(corner)) }
+
+// Areas that only touch don't overlap.
+pub fn Area.overlaps(self, other: Area) -> Bool {
+  @left < other.right and other.left < @right and @top < other.bottom and other.top < @bottom
+}
+
 fn Point.moved(self, x: Int, y: Int) -> Point { Point { x: @x + x, y: @y + y } }
 
+// The page's own area is just what a browser would show of it.
 pub fn read_svg(svg: Str) -> Shape {
   var tokens = html.tokens(svg).reversed()
   some(:start(tag)) = tokens.pop() else panic("an SVG starts with a tag")
-  read_shape(tag, edit tokens, Point { x: 0, y: 0 })
+  area = Area { left: 0, top: 0, right: number(tag, "width"), bottom: number(tag, "height") }
+  expect tag.get("viewbox") == "0 0 {area.right} {area.bottom}"
+  Shape { ..read_shape(tag, edit tokens, Point { x: 0, y: 0 }), area }
 }
 
 // The next token is the last one.
@@ -125,6 +135,11 @@ pub fn Shape.all(self, class: Str) -> List<Shape> {
 pub fn Shape.only(self, class: Str) -> Shape {
   [shape] = @all(class) else panic("just one shape has this class")
   shape
+}
+
+// The shapes that aren't groups, in the order that they're painted.
+pub fn Shape.leaves(self) -> List<Shape> {
+  if @children.is_empty() { [self] } else { @children.flat_map(child => child.leaves()) }
 }
 
 // What a card says.
