@@ -32,6 +32,28 @@ test "missing characters are marked" {
   expect picture("8G内存", "内存,記憶體,1").count("class='card chosen missing") == 2
 }
 
+// Writes each path as in "内存|在?", where ? is a mark that the reader can see.
+fn marked_paths(sentence: Str, rows: Str) -> List<Text> {
+  paths = viewer.paths_in(viewer.read_svg(picture(sentence, rows)))[0]
+  written = paths.map(path => {
+    path.map(word => if word.is_marked { "{word.output}?" } else { word.output }).join("|")
+  })
+
+  written.sorted()
+}
+
+test "a missing character is marked on a detour, even where it's the word that's highlighted" {
+  rows = "内存,記憶體,1 存在,,1"
+  expect picture("内存在", rows).count("class='card other above rewording missing'") == 1
+  expect marked_paths("内存在", rows) == ["内?|存在", "記憶體|在?"]
+}
+
+test "a missing character is marked on a harmless detour" {
+  rows = "abc,,1 ab,,5 bc,X,5"
+  expect picture("abc", rows).count("class='card other missing'") == 1
+  expect marked_paths("abc", rows) == ["a?|X", "abc", "ab|c?"]
+}
+
 test "a sentence or a replacement can't add markup, or characters that XML forbids" {
   drawn = picture("<b>\u{1}", "<b>,<script>,1")
   expect not drawn.contains(each("<b>", "<script>", "\u{1}"))
@@ -61,10 +83,14 @@ fn sample_page(page_number: Int) -> Shape {
 }
 
 fn labels_of(division: Division) -> List<Label> {
-  division.words.map(word => Label { source: word.source, output: word.output })
+  division.words.map(word => Label {
+    source: word.source,
+    output: word.output,
+    is_marked: word.is_missing,
+  })
 }
 
-test "however sentences wrap, their lines lead along exactly the model's paths" {
+test "however sentences wrap, their lines lead along exactly the model's paths and marks" {
   page_number = each(0..page_count)
   drawn = viewer.paths_in(sample_page(page_number))
   expected = samples_on(page_number).map(sample => sample.drawn_divisions().map(labels_of))

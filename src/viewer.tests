@@ -1,6 +1,7 @@
 // Reads an SVG back into shapes at their places on the page, and follows its lines as a reader
 // would. It calls none of the program's code.
 import html
+import ./style_sheet { StyleSheet }
 
 pub data Point { x: Int, y: Int }
 pub data Area { left: Int, top: Int, right: Int, bottom: Int }
@@ -9,6 +10,7 @@ pub data Area { left: Int, top: Int, right: Int, bottom: Int }
 pub data Shape {
   name: Text,
   classes: List<Text>,
+  style: Map<Text, Text>,
   text: Text,
   lines: List<List<Point>>,
   area: Area,
@@ -43,23 +45,35 @@ pub fn read_svg(svg: Str) -> Shape {
   some(:start(tag)) = tokens.pop() else panic("an SVG starts with a tag")
   area = Area { left: 0, top: 0, right: number(tag, "width"), bottom: number(tag, "height") }
   expect tag.get("viewbox") == "0 0 {area.right} {area.bottom}"
-  Shape { ..read_shape(tag, edit tokens, Point { x: 0, y: 0 }), area }
+  (_, some(css)) = svg.cut_text("</style>").0.cut_text("<style>") else panic("it has a style sheet")
+  outside = Context { origin: Point { x: 0, y: 0 }, lineage: [] }
+  Shape { ..read_shape(tag, edit tokens, StyleSheet.new(css), outside), area }
 }
 
+// What an element gets from those around it.
+data Context { origin: Point, lineage: List<List<Text>> }
+
 // The next token is the last one.
-fn read_shape(tag: html.Tag, edit tokens: List<html.Token>, outer_origin: Point) -> Shape {
+fn read_shape(
+  tag: html.Tag,
+  edit tokens: List<html.Token>,
+  sheet: StyleSheet,
+  outer: Context,
+) -> Shape {
   origin = match numbers_in(tag.get("transform") else "") {
-    [x, y] => outer_origin.moved(x, y)
-    else => outer_origin
+    [x, y] => outer.origin.moved(x, y)
+    else => outer.origin
   }
 
   var classes = List<Text>(), text = "", children = List<Shape>()
   for name in (tag.get("class") else "").words() { classes.push(name) }
+  lineage = outer.lineage + [[tag.name] + classes.map(name => ".{name}")]
+  context = Context { origin, lineage }
   while not tag.is_self_closing {
     match tokens.pop() else panic("every element is closed") {
       :start(inner) if inner.name == "title" or inner.name == "style" => _ = read_text(edit tokens)
       :start(inner) if inner.name == "tspan" => text.add(read_text(edit tokens))
-      :start(inner) => children.push(read_shape(inner, edit tokens, origin))
+      :start(inner) => children.push(read_shape(inner, edit tokens, sheet, context))
       :text(more) => text.add(more)
       :comment(_) => {}
       :end(_) => break
@@ -69,7 +83,7 @@ fn read_shape(tag: html.Tag, edit tokens: List<html.Token>, outer_origin: Point)
   lines = read_path(tag.get("d") else "", origin)
   points = outline(tag, classes, text, origin) + lines.flat_map(line => line)
   area = Area.around(points + children.flat_map(child => child.area.corners()))
-  Shape { name: tag.name, classes, text, lines, area, children }
+  Shape { name: tag.name, classes, style: sheet.style_of(lineage), text, lines, area, children }
 }
 
 fn read_text(edit tokens: List<html.Token>) -> Text {
@@ -143,10 +157,35 @@ pub fn Shape.leaves(self) -> List<Shape> {
 }
 
 // What a card says.
-pub data Label { source: Text, output: Text }
+pub data Label { source: Text, output: Text, is_marked: Bool }
 
 fn Shape.label(self) -> Label {
-  Label { source: @only("source").text, output: @only("output").text }
+  Label { source: @only("source").text, output: @only("output").text, is_marked: @is_marked() }
+}
+
+const yellow = "#fff3b0"
+
+// Whether a card is yellow, with a dotted underline that nothing is painted over. No card may have
+// just one of the two.
+fn Shape.is_marked(self) -> Bool {
+  (face, leaves) = (@only("face"), @leaves())
+  is_underlined = any index, leaf in leaves {
+    leaf.is_dotted_line()
+      and face.area.holds(leaf.area)
+      and not leaves[index + 1..].any(later => later.area.overlaps(leaf.area))
+  }
+
+  expect is_underlined == (face.style.get("fill") == yellow)
+  is_underlined
+}
+
+fn Shape.is_dotted_line(self) -> Bool {
+  @name == "path"
+    and @area.right - @area.left >= 10
+    and @style.has("stroke-dasharray")
+    and @style.get("stroke") is some(color)
+    and color != "none"
+    and color != yellow
 }
 
 // A way to get from one point to another, and what's read on the way.
