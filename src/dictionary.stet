@@ -10,6 +10,10 @@ pub type Dictionary {
   // The lengths that its words have, in characters, from the shortest to the longest.
   pub readonly word_lengths: List<Int>,
 }
+  claim every word, _ in @entries { @word_lengths.has(unicode.grapheme_count(word)) }
+  claim every j in 0..@word_lengths.size {
+    every i in 0..j { @word_lengths[i] <= @word_lengths[j] }
+  }
 
 pub data Invalid { line: Int, problem: Problem }
 

@@ -20,6 +20,23 @@ test "a character with a variation selector counts once" {
   expect parse_rows("葛\u{e0100}𠮷,,1").word_lengths == [2]
 }
 
+data Row { word: Text, replacement: Text, cost: cost.Written }
+
+fn quoted(cell: Str) -> Text { "\"{cell.replace("\"", "\"\"")}\"" }
+
+test "every row is read as it was written, and nothing else is" (rows: List<Row>) {
+  // These ends keep the words different, and leave no spaces to drop.
+  cells = List.filled_by(rows.size, at => ("{at}:{rows[at].word}.", "<{rows[at].replacement}>"))
+  var text = ""
+  for at, (word, replacement) in cells {
+    text.add("{quoted(word)},{quoted(replacement)},{rows[at].cost}\n")
+  }
+
+  entries = parse_rows(text).entries
+  expect entries.map((word, entry) => (word, entry.replacement)) == cells
+  expect entries.map((_, entry) => entry.cost) == rows.map(row => i128(row.cost.units))
+}
+
 test "a mistake is reported with its line" {
   expect parse(each("", "内存,記憶體,1")) fails Invalid { line: 1, problem: :no_header }
   expect parse_rows(" ,a,1") fails Invalid { line: 2, problem: :empty_word }

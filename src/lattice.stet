@@ -21,9 +21,24 @@ pub type Lattice { pub readonly characters: List<Text>, pub readonly pieces: Lis
   }
 
 pub fn Lattice.new(sentence: Str, words: Dictionary, unknown_cost: Cost) -> Lattice {
-  var characters = List<Text>()
-  for character in unicode.graphemes(sentence) { characters.push(character) }
+  claim result.characters.join("") == sentence
 
+  // The words that are found are just the dictionary's, with their replacements and costs.
+  claim every piece in result.pieces {
+    if piece.is_missing {
+      piece.cost == unknown_cost
+    } else {
+      is_word(piece, result.characters, words)
+    }
+  }
+
+  claim if lengths_agree(result.characters, words) {
+    every piece: Piece {
+      if is_word(piece, result.characters, words) { result.pieces.has(piece) }
+    }
+  }
+
+  characters = characters_of(sentence)
   var pieces = find_words(characters, words)
   is_stranded = find_stranded(characters.size, pieces)
   for start, output in characters {
@@ -53,12 +68,69 @@ pub spec fn Lattice.is_path(self, path: [Piece], from: Int) -> Bool {
 
 pub spec fn Lattice.is_division(self, path: [Piece]) -> Bool { @is_path(path, 0) }
 
+fn characters_of(sentence: Str) -> List<Text> {
+  claim result.join("") == sentence
+
+  var characters = List<Text>(), graphemes = unicode.graphemes(sentence)
+  while not graphemes.rest.is_empty() {
+    invariant characters.join("") + graphemes.rest == sentence
+
+    characters.push(graphemes.next() else panic("text that isn't empty has a character"))
+  }
+
+  characters
+}
+
+// Whether the dictionary lists the characters that a piece covers, with its output and its cost.
+pub spec fn is_word(piece: Piece, characters: [Text], words: Dictionary) -> Bool {
+  piece.end <= characters.size and not piece.is_missing and any word, entry in words.entries {
+    word == characters[piece.start..piece.end].join("")
+      and entry.replacement == piece.output
+      and entry.cost == piece.cost
+  }
+}
+
+// Whether a word has as many characters by itself as it has in the text. Unicode's rules see to
+// that, but the proofs can't follow the library that applies them.
+pub spec fn lengths_agree(characters: [Text], words: Dictionary) -> Bool {
+  every word, _ in words.entries {
+    every piece: Piece {
+      if piece.end <= characters.size and word == characters[piece.start..piece.end].join("") {
+        unicode.grapheme_count(word) == piece.end - piece.start
+      }
+    }
+  }
+}
+
 fn find_words(characters: [Text], words: Dictionary) -> List<Piece> {
-  claim every piece in result { piece.end <= characters.size and not piece.is_missing }
+  claim every piece in result { is_word(piece, characters, words) }
+  claim if lengths_agree(characters, words) {
+    every piece: Piece {
+      if is_word(piece, characters, words) { result.has(piece) }
+    }
+  }
 
   var found = List<Piece>()
   for start in 0..characters.size {
-    for length in words.word_lengths {
+    invariant every piece in found { is_word(piece, characters, words) }
+    invariant every piece: Piece {
+      if lengths_agree(characters, words) and is_word(piece, characters, words) {
+        piece.start >= start or found.has(piece)
+      }
+    }
+
+    for tried, length in words.word_lengths {
+      invariant every piece in found { is_word(piece, characters, words) }
+      invariant every piece: Piece {
+        if lengths_agree(characters, words)
+            and is_word(piece, characters, words)
+            and not found.has(piece) {
+          piece.start > start
+            or (piece.start == start
+              and not words.word_lengths[..tried].has(piece.end - piece.start))
+        }
+      }
+
       end = start + length
       if end > characters.size { break }
       if words.entries.get(characters[start..end].join("")) is some(entry) {

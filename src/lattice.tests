@@ -18,6 +18,23 @@ test "a word doesn't match part of a character" {
   expect pieces_of("葛\u{e0100}葛", "葛,,1") == "葛\u{e0100}?|葛"
 }
 
+// Where a character ends can depend on what's before it, as in a run of flags or a joined emoji.
+const hard_chars = [
+  '葛', '\u{e0100}', '\u{1f1f9}', '\u{1f469}', '\u{200d}', '\u{915}', '\u{94d}', '\u{600}',
+]
+
+// The proof that every word is found takes this for granted.
+test "a word is found whatever Unicode's rules make of the text around it" {
+  sentence = List.filled_by(4, _ => "{each(hard_chars)}").join("")
+  characters = characters_of(sentence)
+  for end in 1..=characters.size {
+    for start in 0..end {
+      found = lattice_of(sentence, "{characters[start..end].join("")},X,1").pieces
+      expect found.has(Piece { start, end, output: "X", cost: cost.one })
+    }
+  }
+}
+
 expect pieces_of("", "内,,1") == ""
 
 fn paths_from(whole: Lattice, at: Int) -> List<List<Piece>> {
