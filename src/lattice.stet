@@ -3,6 +3,7 @@
 import unicode
 import ./cost { Cost }
 import ./dictionary { Dictionary }
+import ./gaps
 
 // A dictionary word at one place in the text, or a missing character that passes through.
 pub data Piece { start: Size, end: Size, output: Text, cost: Cost, is_missing: Bool = false }
@@ -38,17 +39,81 @@ pub fn Lattice.new(sentence: Str, words: Dictionary, unknown_cost: Cost) -> Latt
     }
   }
 
+  // A character passes through just if the words leave it in a gap.
+  claim every at in 0..result.characters.size {
+    passes_through(result.pieces, at) == gaps.is_in_gap(
+      result.characters.size,
+      result.pieces.filter(piece => not piece.is_missing),
+      at,
+    )
+  }
+
+  claim has_no_dead_end(result.characters.size, result.pieces)
+  claim have_own_spans(result.pieces)
+
   characters = characters_of(sentence)
   var pieces = find_words(characters, words)
-  is_stranded = find_stranded(characters.size, pieces)
+  spec found = pieces
+  is_stranded = gaps.find_stranded(characters.size, pieces)
   for start, output in characters {
+    invariant every piece in found { pieces.has(piece) }
+    invariant every piece in pieces {
+      if piece.is_missing {
+        piece.start < start
+          and is_stranded[piece.start]
+          and piece.end == piece.start + 1
+          and piece.output == characters[piece.start]
+          and piece.cost == unknown_cost
+      } else {
+        found.has(piece)
+      }
+    }
+
+    invariant every at in 0..start {
+      if is_stranded[at] { passes_through(pieces, at) }
+    }
+
     if is_stranded[start] {
       pieces.push(Piece { start, end: start + 1, output, cost: unknown_cost, is_missing: true })
     }
   }
 
+  spec unsorted = pieces
   pieces.sort_by_int(piece => piece.start)
+  prove every piece in pieces { unsorted.has(piece) }
+  prove every piece in unsorted { pieces.has(piece) }
+  prove every at in 0..characters.size { passes_through(pieces, at) == is_stranded[at] }
+  prove have_own_spans(found)
+  proof gaps.filling_leaves_no_dead_end(characters.size, found, pieces)
+  proof gaps.order_is_ignored(characters.size, found, pieces.filter(piece => not piece.is_missing))
   Lattice { characters, pieces }
+}
+
+pub spec fn passes_through(pieces: [Piece], at: Int) -> Bool {
+  any piece in pieces { piece.is_missing and piece.start == at }
+}
+
+pub spec fn is_reached(pieces: [Piece], at: Int) -> Bool {
+  at == 0 or any piece in pieces { piece.end == at }
+}
+
+pub spec fn leads_on(length: Int, pieces: [Piece], at: Int) -> Bool {
+  at == length or any piece in pieces { piece.start == at }
+}
+
+// Whether a path can go on from wherever it gets to, both forward and backward.
+pub spec fn has_no_dead_end(length: Int, pieces: [Piece]) -> Bool {
+  opaque
+  every at in 0..=length { is_reached(pieces, at) == leads_on(length, pieces, at) }
+}
+
+pub spec fn have_own_spans(pieces: [Piece]) -> Bool {
+  opaque
+  every a in pieces {
+    every b in pieces {
+      if a.start == b.start and a.end == b.end { a == b }
+    }
+  }
 }
 
 pub fn Lattice.length(self) -> Size { @characters.size }
@@ -140,38 +205,6 @@ fn find_words(characters: [Text], words: Dictionary) -> List<Piece> {
   }
 
   found
-}
-
-// Says of each character whether it may pass through. It has to lie in a gap that starts where a
-// word ends, ends where one starts, and holds no whole word. The text's own ends bound gaps too.
-// So every piece is part of a complete division, and no word is offered as missing characters
-// unless other words strand each of them.
-fn find_stranded(length: Size, words: [Piece]) -> List<Bool> {
-  var is_word_end = List.filled(length + 1, false)
-
-  // The first start and the first end among the words that start at a position or after it.
-  var first_start = List.filled(length + 1, Int(length))
-  var first_end = List.filled(length + 1, length + 1)
-  for word in words {
-    is_word_end[word.end] = true
-    first_start[word.start] = word.start
-    first_end[word.start] = min(first_end[word.start], word.end)
-  }
-
-  for at in reverse 0..length {
-    first_start[at] = min(first_start[at], first_start[at + 1])
-    first_end[at] = min(first_end[at], first_end[at + 1])
-  }
-
-  // It's enough to try the narrowest gap around each character.
-  var is_stranded = List<Bool>(), gap_start = 0
-  for at in 0..length {
-    if is_word_end[at] { gap_start = at }
-    gap_end = first_start[at + 1]
-    is_stranded.push(first_end[gap_start] > gap_end)
-  }
-
-  is_stranded
 }
 
 // Cuts the text wherever no piece crosses. How one stretch is divided has no effect on another.
