@@ -1,5 +1,7 @@
 // All the ways to divide a text. Positions count the characters that a reader sees, so a boundary
 // never separates a character from its accent or variation selector.
+part cutting
+
 import unicode
 import ./cost { Cost }
 import ./dictionary { Dictionary }
@@ -14,6 +16,8 @@ pub type Lattice { pub readonly characters: List<Text>, pub readonly pieces: Lis
   claim every j in 0..@pieces.size {
     every i in 0..j { @pieces[i].start <= @pieces[j].start }
   }
+  claim has_no_dead_end(@characters.size, @pieces)
+  claim have_own_spans(@pieces)
   // A missing character passes through unchanged.
   claim every piece in @pieces {
     if piece.is_missing {
@@ -47,9 +51,6 @@ pub fn Lattice.new(sentence: Str, words: Dictionary, unknown_cost: Cost) -> Latt
       at,
     )
   }
-
-  claim has_no_dead_end(result.characters.size, result.pieces)
-  claim have_own_spans(result.pieces)
 
   characters = characters_of(sentence)
   var pieces = find_words(characters, words)
@@ -205,35 +206,6 @@ fn find_words(characters: [Text], words: Dictionary) -> List<Piece> {
   }
 
   found
-}
-
-// Cuts the text wherever no piece crosses. How one stretch is divided has no effect on another.
-pub fn Lattice.stretches(self) -> List<Lattice> {
-  var stretches = List<Lattice>(), from = 0, to = 0, first = 0
-  for index, piece in @pieces {
-    to = max(to, piece.end)
-    next = index + 1
-    if next == @pieces.size or @pieces[next].start >= to {
-      stretches.push(@part(from, to, first, next))
-      from = to
-      first = next
-    }
-  }
-
-  stretches
-}
-
-// The characters from..to, with the pieces first..next that cover them, counted from 0 again.
-fn Lattice.part(self, from: Size, to: Size, first: Size, next: Size) -> Lattice {
-  require every piece in @pieces[first..next] { from <= piece.start and piece.end <= to }
-
-  pieces = @pieces[first..next].map(piece => Piece {
-    ..piece,
-    start: piece.start - from,
-    end: piece.end - from,
-  })
-
-  Lattice { characters: @characters[from..to], pieces }
 }
 
 // The number of divisions can double with each character, so it's only counted this far.

@@ -1,0 +1,150 @@
+// Cuts a sentence into stretches. How one stretch is divided has no effect on another.
+part of lattice
+
+pub fn Lattice.stretches(self) -> List<Lattice> {
+  // Each character is kept once and in order, and so are the pieces that cover it.
+  claim result.flat_map(stretch => stretch.characters) == @characters
+  claim @is_cut_into(result)
+
+  // There's a cut wherever no piece crosses.
+  claim every stretch in result {
+    is_crossed_throughout(stretch.pieces, 0, stretch.characters.size)
+  }
+
+  var stretches = List<Lattice>(), from = 0, to = 0, first = 0
+  for index, piece in @pieces {
+    invariant 0 <= first <= index and 0 <= from <= to <= @characters.size
+    invariant @is_cut(from, first) and is_reached(@pieces, to)
+    invariant every done in 0..index { @pieces[done].end <= to }
+    invariant if first == index {
+      from == to
+    } else {
+      index < @pieces.size and @pieces[index].start < to
+    }
+
+    invariant is_crossed_throughout(@pieces, from, to)
+    invariant stretches.flat_map(stretch => stretch.characters) == @characters[..from]
+    invariant @starts_with(stretches) and total_length(stretches) == from
+    invariant every stretch in stretches {
+      is_crossed_throughout(stretch.pieces, 0, stretch.characters.size)
+    }
+
+    proof cut_leads_on(self, from, first)
+    to = max(to, piece.end)
+    prove is_crossed_throughout(@pieces, from, to)
+    next = index + 1
+    if next == @pieces.size or @pieces[next].start >= to {
+      prove @is_cut(to, next)
+      stretch = @part(from, to, first, next)
+      proof one_more_part(self, stretches, stretch)
+      proof part_is_crossed(self, stretch, from, first)
+      stretches.push(stretch)
+      from = to
+      first = next
+    }
+  }
+
+  proof cut_leads_on(self, from, first)
+  stretches
+}
+
+// The characters from..to, with the pieces first..next that cover them, counted from 0 again.
+fn Lattice.part(self, from: Size, to: Size, first: Size, next: Size) -> Lattice {
+  require every piece in @pieces[first..next] { from <= piece.start and piece.end <= to }
+  proved require from < to and @is_cut(from, first) and @is_cut(to, next)
+  claim result.characters == @characters[from..to] and @has_part(result, from)
+
+  pieces = @pieces[first..next].map(piece => Piece {
+    ..piece,
+    start: piece.start - from,
+    end: piece.end - from,
+  })
+
+  prove every index in first..next { pieces[index - first] == @pieces[index].moved(-from) }
+  prove every index, piece in pieces { @pieces[first + index] == piece.moved(from) }
+  prove every at in 0..to - from {
+    leads_on(to - from, pieces, at) == leads_on(@characters.size, @pieces, from + at)
+  }
+
+  prove every at in 1..=to - from { is_reached(pieces, at) == is_reached(@pieces, from + at) }
+  prove every at in 0..=to - from { is_reached(pieces, at) == leads_on(to - from, pieces, at) } by {
+    goes_on(self, from + at)
+  }
+
+  Lattice { characters: @characters[from..to], pieces }
+}
+
+// The same piece, this many characters later. It stays put if that's no position.
+pub spec fn Piece.moved(self, distance: Int) -> Piece {
+  (start, end) = (@start + distance, @end + distance)
+  if 0 <= start and end <= 1 << 56 { Piece { ..self, start, end } } else { self }
+}
+
+// Whether `part` has this lattice's characters from a position on, and just the pieces that start
+// among them.
+pub spec fn Lattice.has_part(self, part: Lattice, from: Int) -> Bool {
+  opaque
+  to = from + part.characters.size
+  0 <= from < to <= @characters.size
+    and part.characters == @characters[from..to]
+    and (every piece in part.pieces { @pieces.has(piece.moved(from)) })
+    and every piece in @pieces {
+      if from <= piece.start < to { part.pieces.has(piece.moved(-from)) }
+    }
+}
+
+pub spec fn total_length(parts: [Lattice]) -> Int { parts.sum(part => part.characters.size) }
+
+pub spec fn Lattice.starts_with(self, parts: [Lattice]) -> Bool {
+  opaque
+  every index, part in parts { @has_part(part, total_length(parts[..index])) }
+}
+
+pub spec fn Lattice.is_cut_into(self, parts: [Lattice]) -> Bool {
+  @starts_with(parts) and total_length(parts) == @characters.size
+}
+
+// Whether a path gets to `at`, and the pieces before that position are those before this index.
+spec fn Lattice.is_cut(self, at: Int, index: Int) -> Bool {
+  0 <= at <= @characters.size and is_reached(@pieces, at) and every other, piece in @pieces {
+    if other < index { piece.end <= at } else { piece.start >= at }
+  }
+}
+
+pub proof fn goes_on(whole: Lattice, at: Int) {
+  require 0 <= at <= whole.characters.size
+  claim is_reached(whole.pieces, at) == leads_on(whole.characters.size, whole.pieces, at)
+}
+
+proof fn cut_leads_on(whole: Lattice, at: Int, index: Int) {
+  require whole.is_cut(at, index), index >= 0
+  claim at
+    == if index < whole.pieces.size { whole.pieces[index].start } else { whole.characters.size }
+
+  goes_on(whole, at)
+}
+
+proof fn one_more_part(whole: Lattice, parts: [Lattice], next: Lattice) {
+  require whole.starts_with(parts), whole.has_part(next, total_length(parts))
+  claim whole.starts_with(parts + [next])
+
+  prove every index in 0..=parts.size { identical((parts + [next])[..index], parts[..index]) }
+}
+
+proof fn part_is_crossed(whole: Lattice, part: Lattice, from: Int, first: Int) {
+  require whole.has_part(part, from), whole.is_cut(from, first)
+  require is_crossed_throughout(whole.pieces, from, from + part.characters.size)
+  claim is_crossed_throughout(part.pieces, 0, part.characters.size)
+
+  prove every at in 1..part.characters.size { is_crossed(part.pieces, at) } by {
+    prove is_crossed(whole.pieces, from + at)
+  }
+}
+
+pub spec fn is_crossed(pieces: [Piece], at: Int) -> Bool {
+  any piece in pieces { piece.start < at < piece.end }
+}
+
+pub spec fn is_crossed_throughout(pieces: [Piece], from: Int, to: Int) -> Bool {
+  every at in from + 1..to { is_crossed(pieces, at) }
+}
