@@ -3,6 +3,8 @@ import ./cost { Cost }
 import ./lattice { Lattice, Piece }
 
 pub spec fn total_cost(path: [Piece]) -> Int {
+  claim result == path.sum(piece => piece.cost)
+
   if path.size == 0 { 0 } else { path[0].cost + total_cost(path[1..]) }
 }
 

@@ -134,6 +134,13 @@ pub spec fn Lattice.is_path(self, path: [Piece], from: Int) -> Bool {
 
 pub spec fn Lattice.is_division(self, path: [Piece]) -> Bool { @is_path(path, 0) }
 
+pub proof fn path_is_short(whole: Lattice, path: [Piece], from: Int) {
+  require whole.is_path(path, from)
+  claim path.size <= whole.characters.size - from
+
+  if path.size > 0 { path_is_short(whole, path[1..], path[0].end) }
+}
+
 fn characters_of(sentence: Str) -> List<Text> {
   claim result.join("") == sentence
 

@@ -1,6 +1,7 @@
 // What's decided about a sentence: how each stretch is converted, and whether it's opened.
 import ./cheapest { total_cost }
 import ./cost { Cost }
+import ./joining
 import ./lattice { Lattice, Piece }
 import ./wording { Alignment, spelled_by }
 
@@ -21,6 +22,8 @@ pub type Stretch {
   }
 
 fn Stretch.new(take part: Lattice) -> Stretch {
+  claim identical(result.lattice, old part)
+
   chosen = cheapest.division(part)
   alignment = wording.align(part, chosen)
   is_open = not part.pieces.all(piece => alignment.fits(piece))
@@ -42,16 +45,49 @@ proof fn path_has_own_pieces(part: Lattice, path: [Piece], at: Int) {
   if path.size > 0 { path_has_own_pieces(part, path[1..], path[0].end) }
 }
 
-pub fn Stretch.cost(self) -> Cost { @chosen.sum(piece => piece.cost) }
+pub fn Stretch.cost(self) -> Cost {
+  claim result == total_cost(@chosen)
+
+  @chosen.sum(piece => piece.cost)
+}
 
 pub data Reading { stretches: List<Stretch> }
 
 pub fn Reading.new(sentence: Lattice) -> Reading {
-  Reading { stretches: sentence.stretches().map(part => Stretch.new(part)) }
+  claim sentence.is_cut_into(result.stretches.map(stretch => stretch.lattice))
+
+  // The stretches' choices make up a division of the whole sentence, and none is cheaper.
+  claim sentence.is_division(result.division())
+  claim every path: List<Piece> {
+    if sentence.is_division(path) { total_cost(result.division()) <= total_cost(path) }
+  }
+
+  // If the sentence could be worded another way, the editor is shown an open stretch.
+  claim every path: List<Piece> {
+    if sentence.is_division(path) and spelled_by(path) != spelled_by(result.division()) {
+      any stretch in result.stretches { stretch.is_open }
+    }
+  }
+
+  parts = sentence.stretches()
+  stretches = parts.map(part => Stretch.new(part))
+  prove identical(stretches.map(stretch => stretch.lattice), parts)
+  proof joining.stretches_decide_sentence(sentence, stretches)
+  Reading { stretches }
 }
+
+pub spec fn Reading.division(self) -> [Piece] { joining.chosen_path(@stretches, 0) }
 
 pub fn Reading.source(self) -> Text { @stretches.map(stretch => stretch.lattice.source()).join("") }
 
-pub fn Reading.converted(self) -> Text { @stretches.map(stretch => stretch.wording.text).join("") }
+pub fn Reading.converted(self) -> Text {
+  claim result.bytes == spelled_by(@division()) by { joining.chosen_path_adds_up(@stretches, 0) }
 
-pub fn Reading.cost(self) -> Cost { @stretches.sum(stretch => stretch.cost()) }
+  @stretches.map(stretch => stretch.wording.text).join("")
+}
+
+pub fn Reading.cost(self) -> Cost {
+  claim result == total_cost(@division()) by { joining.chosen_path_adds_up(@stretches, 0) }
+
+  @stretches.sum(stretch => stretch.cost())
+}
