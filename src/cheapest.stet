@@ -42,6 +42,10 @@ data Route { cost: Cost, first: Size? }
 fn routes_to_end(stretch: Lattice) -> List<Route?> {
   claim are_real(stretch, result)
   claim every piece in stretch.pieces { cannot_improve(result, piece) }
+  claim result[0] is not none by {
+    lattice.gets_to_end(stretch, 0)
+    route_is_cheapest(stretch, result, stretch.path_from(0), 0)
+  }
 
   var routes = List<Route?>()
   routes.grow_by(stretch.length(), none)

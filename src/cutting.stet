@@ -111,11 +111,6 @@ spec fn Lattice.is_cut(self, at: Int, index: Int) -> Bool {
   }
 }
 
-pub proof fn goes_on(whole: Lattice, at: Int) {
-  require 0 <= at <= whole.characters.size
-  claim is_reached(whole.pieces, at) == leads_on(whole.characters.size, whole.pieces, at)
-}
-
 proof fn cut_leads_on(whole: Lattice, at: Int, index: Int) {
   require whole.is_cut(at, index), index >= 0
   claim at

@@ -1,6 +1,6 @@
 // All the ways to divide a text. Positions count the characters that a reader sees, so a boundary
 // never separates a character from its accent or variation selector.
-part cutting
+part cutting, paths
 
 import unicode
 import ./cost { Cost }
@@ -94,20 +94,6 @@ pub spec fn passes_through(pieces: [Piece], at: Int) -> Bool {
   any piece in pieces { piece.is_missing and piece.start == at }
 }
 
-pub spec fn is_reached(pieces: [Piece], at: Int) -> Bool {
-  at == 0 or any piece in pieces { piece.end == at }
-}
-
-pub spec fn leads_on(length: Int, pieces: [Piece], at: Int) -> Bool {
-  at == length or any piece in pieces { piece.start == at }
-}
-
-// Whether a path can go on from wherever it gets to, both forward and backward.
-pub spec fn has_no_dead_end(length: Int, pieces: [Piece]) -> Bool {
-  opaque
-  every at in 0..=length { is_reached(pieces, at) == leads_on(length, pieces, at) }
-}
-
 pub spec fn have_own_spans(pieces: [Piece]) -> Bool {
   opaque
   every a in pieces {
@@ -123,22 +109,6 @@ pub fn Lattice.source(self) -> Text { @characters.join("") }
 
 pub fn Lattice.source_of(self, piece: Piece) -> Text {
   @characters[piece.start..piece.end].join("")
-}
-
-// Whether these pieces are the lattice's, and cover each character from a position on exactly once
-// and in order.
-pub spec fn Lattice.is_path(self, path: [Piece], from: Int) -> Bool {
-  if path.size == 0 { return from == @characters.size }
-  @pieces.has(path[0]) and path[0].start == from and @is_path(path[1..], path[0].end)
-}
-
-pub spec fn Lattice.is_division(self, path: [Piece]) -> Bool { @is_path(path, 0) }
-
-pub proof fn path_is_short(whole: Lattice, path: [Piece], from: Int) {
-  require whole.is_path(path, from)
-  claim path.size <= whole.characters.size - from
-
-  if path.size > 0 { path_is_short(whole, path[1..], path[0].end) }
 }
 
 fn characters_of(sentence: Str) -> List<Text> {

@@ -20,6 +20,12 @@ pub type Stretch {
   claim every path: List<Piece> {
     if @lattice.is_division(path) and not @is_open { spelled_by(path) == @wording.text.bytes }
   }
+  // An open stretch really has another wording.
+  claim if @is_open {
+    any path: List<Piece> {
+      @lattice.is_division(path) and spelled_by(path) != @wording.text.bytes
+    }
+  }
 
 fn Stretch.new(take part: Lattice) -> Stretch {
   claim identical(result.lattice, old part)

@@ -5,6 +5,13 @@ pub spec fn spelled_by(path: [Piece]) -> [u8] {
   if path.size == 0 { [] } else { path[0].output.bytes + spelled_by(path[1..]) }
 }
 
+pub spec fn is_only_wording(stretch: Lattice, text: [u8]) -> Bool {
+  opaque
+  every path: List<Piece> {
+    if stretch.is_division(path) { spelled_by(path) == text }
+  }
+}
+
 // The chosen wording, and the byte of it that each position in the source corresponds to. A
 // position has none if no path to it spells the start of that wording, and none from it the end.
 pub type Alignment { pub readonly text: Text, offsets: List<Size?> }
@@ -18,17 +25,43 @@ pub fn align(stretch: Lattice, chosen: [Piece]) -> Alignment {
     }
   }
 
+  claim if stretch.is_division(chosen) and is_only_wording(stretch, spelled_by(chosen)) {
+    every piece in stretch.pieces { result.fits(piece) }
+  }
+
+  spec whole = spelled_by(chosen)
+  spec agrees = stretch.is_division(chosen) and is_only_wording(stretch, whole)
+  proof if agrees { ends_are_in_place(stretch, whole) }
+
   var text = "", offsets = List<Size?>()
   offsets.grow_by(stretch.length() + 1, none)
-  for piece in chosen {
+  for index, piece in chosen {
+    invariant text.bytes + spelled_by(chosen[index..]) == whole
+    invariant if agrees { are_in_place(stretch, whole, offsets) }
+    invariant if agrees and index < chosen.size {
+      stretch.is_path(chosen[index..], chosen[index].start)
+        and text.size == offset_at(stretch, whole, chosen[index].start)
+    }
+
+    proof if agrees { piece_is_in_place(stretch, whole, piece) }
     offsets[piece.start] = text.size
     text.add(piece.output)
   }
 
   offsets[0] = 0
   offsets[stretch.length()] = text.size
-  for piece in stretch.pieces {
+  for index, piece in stretch.pieces {
+    invariant offsets[0] == 0 and offsets[stretch.length()] == text.size
+    invariant if agrees { are_in_place(stretch, whole, offsets) }
+    invariant if agrees {
+      every done in 0..index { has_both_ends(offsets, stretch.pieces[done]) }
+    }
+
+    proof if agrees { piece_is_in_place(stretch, whole, piece) }
+    proof lattice.goes_on(stretch, piece.start)
+    prove if agrees { offsets[piece.start] is not none }
     from = offsets[piece.start] else continue
+    prove if agrees { text.bytes[from..].starts_with(piece.output) }
     if offsets[piece.end] is none and text.bytes[from..].starts_with(piece.output) {
       offsets[piece.end] = from + piece.output.size
     }
@@ -37,6 +70,10 @@ pub fn align(stretch: Lattice, chosen: [Piece]) -> Alignment {
   // Aligning from the end too keeps a piece from being blamed for the one before it.
   for piece in reverse stretch.pieces {
     invariant offsets[0] == 0 and offsets[stretch.length()] == text.size
+    invariant if agrees { are_in_place(stretch, whole, offsets) }
+    invariant if agrees {
+      every one in stretch.pieces { has_both_ends(offsets, one) }
+    }
 
     to = offsets[piece.end] else continue
     if offsets[piece.start] is none and text.bytes[..to].ends_with(piece.output) {
@@ -51,6 +88,12 @@ pub fn align(stretch: Lattice, chosen: [Piece]) -> Alignment {
     }
   } by {
     fitting_path_spells_rest(stretch, alignment, path, 0, 0)
+  }
+
+  prove every piece in stretch.pieces {
+    if agrees { alignment.fits(piece) }
+  } by {
+    piece_is_in_place(stretch, whole, piece)
   }
 
   alignment
@@ -79,4 +122,60 @@ proof fn fitting_path_spells_rest(
   if path.size > 0 and alignment.offsets.get(path[0].end) is some(some(next)) {
     fitting_path_spells_rest(stretch, alignment, path[1..], path[0].end, next)
   }
+}
+
+// If a stretch has only one wording, each position has just one place in it, whichever path is
+// taken.
+spec fn offset_at(stretch: Lattice, text: [u8], at: Int) -> Int {
+  opaque
+  text.size - spelled_by(stretch.path_from(at)).size
+}
+
+spec fn are_in_place(stretch: Lattice, text: [u8], offsets: [Size?]) -> Bool {
+  every at, offset in offsets {
+    if offset is some(known) { known == offset_at(stretch, text, at) }
+  }
+}
+
+spec fn has_both_ends(offsets: [Size?], piece: Piece) -> Bool {
+  offsets.get(piece.start) is some(some(_)) and offsets.get(piece.end) is some(some(_))
+}
+
+proof fn spelling_joins(first: [Piece], second: [Piece]) {
+  claim spelled_by(first + second) == spelled_by(first) + spelled_by(second)
+
+  if first.size > 0 { spelling_joins(first[1..], second) }
+}
+
+proof fn completes_wording(stretch: Lattice, text: [u8], rest: [Piece], at: Int) {
+  require is_only_wording(stretch, text), stretch.is_path(rest, at)
+  claim spelled_by(stretch.path_to(at)) + spelled_by(rest) == text
+
+  lattice.comes_from_start(stretch, rest, at)
+  lattice.path_is_short(stretch, stretch.path_to(at) + rest, 0)
+  spelling_joins(stretch.path_to(at), rest)
+}
+
+proof fn ends_are_in_place(stretch: Lattice, text: [u8]) {
+  require is_only_wording(stretch, text)
+  claim offset_at(stretch, text, 0) == 0
+  claim offset_at(stretch, text, stretch.characters.size) == text.size
+
+  lattice.gets_to_end(stretch, 0)
+  lattice.path_is_short(stretch, stretch.path_from(0), 0)
+}
+
+proof fn piece_is_in_place(stretch: Lattice, text: [u8], piece: Piece) {
+  spec from = offset_at(stretch, text, piece.start)
+  spec to = offset_at(stretch, text, piece.end)
+
+  require is_only_wording(stretch, text), stretch.pieces.has(piece)
+
+  claim 0 <= from <= to <= text.size and text[from..to] == piece.output.bytes
+
+  lattice.goes_on(stretch, piece.start)
+  lattice.gets_to_end(stretch, piece.start)
+  lattice.gets_to_end(stretch, piece.end)
+  completes_wording(stretch, text, stretch.path_from(piece.start), piece.start)
+  completes_wording(stretch, text, [piece] + stretch.path_from(piece.end), piece.start)
 }
