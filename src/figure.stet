@@ -3,6 +3,7 @@
 // Each piece is a card that spans its characters' columns. Links join its two ends to the junctions
 // at its boundaries, so a path can only go on from a card to one that starts where it ended.
 import ./cost
+import ./detours
 import ./lanes { Placed }
 import ./lattice { Piece }
 import ./measure
@@ -124,7 +125,7 @@ fn Junctions.new(stretch: Stretch, placed: [Placed]) -> Junctions {
     }
   }
 
-  Junctions { on_middle: lanes.chosen_boundaries(stretch), depths }
+  Junctions { on_middle: detours.chosen_boundaries(stretch), depths }
 }
 
 fn Junctions.lane(self, at: Size, card_lane: Int) -> Int {

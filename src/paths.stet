@@ -10,6 +10,13 @@ pub spec fn Lattice.is_path(self, path: [Piece], from: Int) -> Bool {
 
 pub spec fn Lattice.is_division(self, path: [Piece]) -> Bool { @is_path(path, 0) }
 
+pub proof fn path_has_own_pieces(whole: Lattice, path: [Piece], at: Int) {
+  require whole.is_path(path, at)
+  claim every piece in path { whole.pieces.has(piece) }
+
+  if path.size > 0 { path_has_own_pieces(whole, path[1..], path[0].end) }
+}
+
 pub proof fn path_is_short(whole: Lattice, path: [Piece], from: Int) {
   require whole.is_path(path, from)
   claim path.size <= whole.characters.size - from

@@ -38,17 +38,10 @@ fn Stretch.new(take part: Lattice) -> Stretch {
       every piece in path { part.pieces.has(piece) }
     }
   } by {
-    path_has_own_pieces(part, path, 0)
+    lattice.path_has_own_pieces(part, path, 0)
   }
 
   Stretch { lattice: part, chosen, wording: alignment, is_open }
-}
-
-proof fn path_has_own_pieces(part: Lattice, path: [Piece], at: Int) {
-  require part.is_path(path, at)
-  claim every piece in path { part.pieces.has(piece) }
-
-  if path.size > 0 { path_has_own_pieces(part, path[1..], path[0].end) }
 }
 
 pub fn Stretch.cost(self) -> Cost {
