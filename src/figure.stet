@@ -2,9 +2,11 @@
 //
 // Each piece is a card that spans its characters' columns. Links join its two ends to the junctions
 // at its boundaries, so a path can only go on from a card to one that starts where it ended.
+part proofs/figure
+
 import ./cost
-import ./detours
-import ./lanes { Placed }
+import ./detours { has_first_leg, is_on_middle }
+import ./lanes { Placed, on_side }
 import ./lattice { Piece }
 import ./measure
 import ./reading { Stretch }
@@ -42,11 +44,88 @@ pub fn Figure.new(stretch: Stretch) -> Figure {
       and (card.exit.x == result.width()) == (card.piece.end == stretch.lattice.length())
   }
 
+  // Every path that's drawn is a division, and an open stretch draws them all.
+  claim every path: List<Piece> {
+    if result.draws(path) { stretch.lattice.is_division(path) }
+  }
+
+  claim every path: List<Piece> {
+    if stretch.is_open and stretch.lattice.is_division(path) { result.draws(path) }
+  }
+
+  claim result.draws(stretch.chosen)
+
+  // The middle line is the chosen division, and a collapsed stretch has nothing else.
+  claim result.cards.filter(card => card.y == 0).map(card => card.piece) == stretch.chosen
+  claim stretch.is_open or every card in result.cards { card.y == 0 }
+
+  // No path comes to a dead end, whichever way it's followed.
+  claim every card in result.cards { result.is_linked(card) }
+
+  // Each card shows its own characters, and hides no other card.
+  claim every card in result.cards {
+    stretch.lattice.pieces.has(card.piece)
+      and card.source == stretch.lattice.characters[card.piece.start..card.piece.end].join("")
+  }
+
+  claim every j, card in result.cards {
+    every i in 0..j { card.is_clear_of(result.cards[i]) }
+  }
+
   placed = lanes.place(stretch)
   spacing = spacing_of(stretch)
   boundaries = boundaries_of(column_widths(stretch, placed, spacing))
+  cards = cards_for(stretch, placed, boundaries, spacing)
+  ys = cards.map(card => card.y)
+  (some(highest), some(lowest)) = (ys.min(), ys.max()) else panic("a stretch has a card")
+  (top, bottom) = (highest - card_height / 2, lowest + card_height / 2)
+  layout = Figure { cards, boundaries, top, bottom }
+  proof lanes_become_paths(Drawn { stretch, placed, layout })
+  layout
+}
+
+// Whether a reader can follow the links through cards with these pieces, from end to end.
+pub spec fn Figure.draws(self, path: [Piece]) -> Bool { @draws_from(path, Point { x: 0, y: 0 }) }
+
+pub spec fn Figure.draws_from(self, path: [Piece], from: Point) -> Bool {
+  first = path.first() else return @ends_at(from)
+  any card in @cards {
+    card.entry == from and card.piece == first and @draws_from(path[1..], card.exit)
+  }
+}
+
+pub spec fn Figure.ends_at(self, point: Point) -> Bool {
+  @boundaries.last() == point.x and point.y == 0
+}
+
+pub spec fn Figure.is_linked(self, card: Card) -> Bool {
+  (card.entry == Point { x: 0, y: 0 } or any last in @cards { last.exit == card.entry })
+    and (@ends_at(card.exit) or any next in @cards { next.entry == card.exit })
+}
+
+pub spec fn Card.is_clear_of(self, other: Card) -> Bool {
+  @right <= other.left
+    or other.right <= @left
+    or @y - other.y > card_height
+    or other.y - @y > card_height
+}
+
+fn cards_for(
+  stretch: Stretch,
+  placed: [Placed],
+  boundaries: [Int],
+  spacing: Spacing,
+) -> List<Card> {
+  proved require spacing.link >= 0
+  claim result.size == placed.size
+  claim every index, card in result { card.stands_for(placed[index], stretch, boundaries) }
+  claim share_junctions(result)
+  claim every card in result {
+    card.source == stretch.lattice.characters[card.piece.start..card.piece.end].join("")
+  }
+
   junctions = Junctions.new(stretch, placed)
-  cards = placed.map(Placed { piece, lane } => Card {
+  placed.map(Placed { piece, lane } => Card {
     piece,
     source: stretch.lattice.source_of(piece),
     left: boundaries[piece.start] + spacing.link,
@@ -55,10 +134,6 @@ pub fn Figure.new(stretch: Stretch) -> Figure {
     entry: Point { x: boundaries[piece.start], y: junctions.lane(piece.start, lane) * lane_height },
     exit: Point { x: boundaries[piece.end], y: junctions.lane(piece.end, lane) * lane_height },
   })
-
-  ys = cards.map(card => card.y)
-  (some(highest), some(lowest)) = (ys.min(), ys.max()) else panic("a stretch has a card")
-  Figure { cards, boundaries, top: highest - card_height / 2, bottom: lowest + card_height / 2 }
 }
 
 pub fn Figure.width(self) -> Int { @boundaries[@boundaries.size - 1] }
@@ -117,6 +192,8 @@ spec fn rises_from_zero(xs: [Int]) -> Bool {
 type Junctions { on_middle: Set<Size>, depths: Map<(Size, Int), Int> }
 
 fn Junctions.new(stretch: Stretch, placed: [Placed]) -> Junctions {
+  claim every at: Size { result.on_middle.has(at) == is_on_middle(stretch, at) }
+
   var depths = Map<(Size, Int), Int>()
   for Placed { piece, lane } in placed {
     for at in [piece.start, piece.end] {
