@@ -8,6 +8,7 @@ import ./rivals
 
 // Something to put in a row. It's drawn from x = 0, and the row's line is at y = 0.
 pub data Block { width: Int, top: Int, bottom: Int, shapes: Html }
+  where width >= 0 and top <= bottom
 
 pub fn draw(stretch: Stretch) -> Block {
   layout = Figure.new(stretch)

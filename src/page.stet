@@ -17,8 +17,26 @@ pub fn svg(sentences: [Reading], width: Int) -> Text {
   page.finish()
 }
 
+// A block, and where on the page its origin is.
+data Placement { block: Block, x: Int, y: Int }
+
+spec fn Placement.is_within(self, right: Int, bottom: Int) -> Bool {
+  0 <= @x and @x + @block.width <= right and 0 <= @y + @block.top and @y + @block.bottom <= bottom
+}
+
+spec fn Placement.is_before(self, other: Placement) -> Bool {
+  is_above = @y + @block.bottom <= other.y + other.block.top
+  is_above or (@y == other.y and @x + @block.width <= other.x)
+}
+
 // `bottom` is where the page has been filled to.
-type Page { row_limit: Int, width: Int, bottom: Int = 20, shapes: List<Html> = [] }
+type Page { row_limit: Int, width: Int, bottom: Size = 20, placements: List<Placement> = [] }
+  // No block runs off the page.
+  claim every one in @placements { one.is_within(@width - margin, @bottom) }
+  // Blocks are in reading order, and none covers another.
+  claim every j, later in @placements {
+    every i in 0..j { @placements[i].is_before(later) }
+  }
 
 fn Page.add_legend(edit self) {
   entries = legend.entries()
@@ -80,8 +98,16 @@ fn cap(is_continued: Bool, x: Int) -> Block {
 
 // Splits items of these widths into ranges that fit the limit. Each has at least one item.
 fn wrap(widths: [Int], limit: Int) -> List<(Int, Int)> {
+  claim result.flat_map(row => range_list(row.0, row.1)) == range_list(0, widths.size)
+  claim every row in result { is_row(widths, limit, row.0, row.1) }
+
   var rows = List<(Int, Int)>(), from = 0, used = 0
   for at, width in widths {
+    invariant rows.flat_map(row => range_list(row.0, row.1)) == range_list(0, from)
+    invariant every row in rows { is_row(widths, limit, row.0, row.1) }
+    invariant 0 <= from <= at and used == widths[from..at].sum()
+    invariant from == at or is_row(widths, limit, from, at)
+
     if at > from and used + width > limit {
       rows.push((from, at))
       from = at
@@ -95,12 +121,36 @@ fn wrap(widths: [Int], limit: Int) -> List<(Int, Int)> {
   rows
 }
 
-fn Page.add_row(edit self, blocks: [Block], gap: Int) {
+spec fn is_row(widths: [Int], limit: Int, from: Int, to: Int) -> Bool {
+  0 <= from < to <= widths.size and (to == from + 1 or widths[from..to].sum() <= limit)
+}
+
+fn Page.add_row(edit self, blocks: [Block], gap: Size) {
+  claim identical(
+    @placements.map(one => one.block),
+    (old @placements).map(one => one.block) + blocks,
+  )
+
   top = blocks.map(block => block.top).min() else panic("a row isn't empty")
   y = @bottom + gap - top
   var x = margin
-  for block in blocks {
-    @shapes.push("<g transform='translate({x} {y})'>{block.shapes}</g>\n")
+  prove every block in blocks { top <= block.top }
+  for index, block in blocks {
+    invariant x >= 0 and y + top >= 0
+    invariant identical(
+      @placements.map(one => one.block),
+      (old @placements).map(one => one.block) + blocks[..index],
+    )
+    invariant every one in @placements { one.is_within(max(@width - margin, x), @bottom) }
+    invariant every one in @placements {
+      one.y + one.block.bottom <= y + top or (one.y == y and one.x + one.block.width <= x)
+    }
+
+    invariant every j, later in @placements {
+      every i in 0..j { @placements[i].is_before(later) }
+    }
+
+    @placements.push(Placement { block, x, y })
     x += block.width
     @bottom = max(@bottom, y + block.bottom)
   }
@@ -108,14 +158,19 @@ fn Page.add_row(edit self, blocks: [Block], gap: Int) {
   @width = max(@width, x + margin)
 }
 
-fn Page.finish(self) -> Text {
+fn Page.finish(take self) -> Text {
+  var shapes = List<Html>()
+  for one in take @placements {
+    shapes.push("<g transform='translate({one.x} {one.y})'>{one.block.shapes}</g>\n")
+  }
+
   height = @bottom + margin
   picture: Html = """
     <svg xmlns="http://www.w3.org/2000/svg" lang="zh-TW"
       width="{@width}" height="{height}" viewBox="0 0 {@width} {height}">
     <title>Word boundary lattice</title>
     {style}{rect("paper", 0, 0, @width, height, radius: 0)}
-    {@shapes}</svg>
+    {shapes}</svg>
 
     """
   picture.xml()
