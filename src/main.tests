@@ -1,5 +1,6 @@
 // These tests run the real main on a simulated machine.
 import server/scenarios { CommandResult, check_all_or_nothing, read_file, run_command, write_file }
+import ./viewer
 
 const example_words: Str = embed "../example/dictionary.csv"
 
@@ -27,6 +28,28 @@ test "reads standard input, and skips a byte-order mark and blank lines" with sc
       each("--text words", "--text words -"),
       input: "\u{feff}软件\r\n\u{3000}\n\n 8G 内存",
     ) == CommandResult { stdout: "軟體\n 8G 記憶體\n  内存: 記憶體 | 內存 (+6)\n" }
+  })
+}
+
+test "with no words, every character of a sentence comes through" with scenarios {
+  with_tool(() => {
+    write_file("empty", "word,replacement,cost\n")
+    sentence = "\u{3000} 葛\u{e0100}\t<&>'\"\r𠮷e\u{301} "
+    expect run_command("--text empty", input: sentence) == CommandResult { stdout: "{sentence}\n" }
+
+    page = viewer.read_svg(run_command("empty --width 200", input: sentence).stdout)
+    [[path]] = viewer.paths_in(page) else panic("there's one sentence, with one path")
+    expect path.map(word => word.output).join("") == sentence
+    expect path.all(word => word.is_marked and word.source == word.output)
+  })
+}
+
+test "--text ends a list of wordings with … only if it left some out" with scenarios {
+  with_tool(() => {
+    write_file("pairs", "word,replacement,cost\na,,1\naa,X,3\nb,,1\nbbb,Y,4\n")
+    expect run_command("--text pairs", input: "aaaa").stdout.ends_with(" (+1) | …\n")
+    three = run_command("--text pairs", input: "bbbbb").stdout
+    expect three.count(" | ") == 3 and three.ends_with(" (+1)\n")
   })
 }
 

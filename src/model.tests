@@ -94,19 +94,22 @@ fn Sample.is_crossed(self, at: Int) -> Bool {
   }
 }
 
+// Where each stretch starts and ends.
+pub fn Sample.stretches(self) -> List<(Int, Int)> {
+  cuts = List.filled_by(@characters.size + 1, at => at).filter(at => not @is_crossed(at))
+  List.filled_by(cuts.size - 1, index => (cuts[index], cuts[index + 1]))
+}
+
 // The paths of the sentence's picture. A stretch whose divisions agree shows only the cheapest.
 pub fn Sample.drawn_divisions(self) -> List<Division> {
-  var drawn: List<Division> = [Division { words: [] }], from = 0
-  for to in 1..=@characters.size {
-    if @is_crossed(to) { continue }
+  var drawn: List<Division> = [Division { words: [] }]
+  for (from, to) in @stretches() {
     var endings = @divisions_between(from, to)
     best = cheapest_of(endings)
     if endings.all(ending => ending.wording() == best.wording()) { endings = [best] }
     drawn = drawn.flat_map(before => {
       endings.map(ending => Division { words: before.words + ending.words })
     })
-
-    from = to
   }
 
   drawn

@@ -15,6 +15,12 @@ test "an open stretch has a panel, with its wordings and the word that changes t
   expect drawn.contains(">✓ 體內存在 2<") and drawn.contains(">≠ 體記憶體在 +4<")
 }
 
+test "the heading counts the open stretches, and the converted text picks them out" {
+  drawn = picture("内存和软件，内存", "内存,記憶體,1 内,,1 存,,1 软件,軟體,1")
+  expect drawn.contains(", 2 open stretches<")
+  expect drawn.contains("<tspan class='doubtful'>記憶體</tspan>和軟體，<tspan class='doubtful'>")
+}
+
 test "a word isn't blamed for the change that the one before it makes" {
   drawn = picture("息肉", "息肉,瘜肉,1 息,,1 肉,,1")
   expect drawn.count("class='card other above rewording'") == 1
@@ -150,6 +156,7 @@ test "there's room for long texts and costs, deep stacks of lanes and large coun
   sentences = [
     lattice_of("内存在", "内存,{"記".repeat(40)},1 存在,{"x".repeat(90)},1"),
     lattice_of("ab", "a,,9000000000000.000001 b,,9000000000000 ab,X,-9000000000000.000001"),
+    lattice_of("ab", "a,,1 b,,1 ab,XXXXXXXX,9000000000000.000001"),
     lattice_of("中华人民共和国", "中华人民共和国,C,1"),
     lattice_of("a".repeat(12), "a,,1 aa,,3 aaa,X,4 aaaa,,5 aaaaa,Y,6"),
     lattice_of("a".repeat(30) + "。", "a,,1 aa,,1"),

@@ -81,9 +81,10 @@ fn read_shape(
   }
 
   lines = read_path(tag.get("d") else "", origin)
-  points = outline(tag, classes, text, origin) + lines.flat_map(line => line)
+  style = sheet.style_of(lineage)
+  points = outline(tag, style, text, origin) + lines.flat_map(line => line)
   area = Area.around(points + children.flat_map(child => child.area.corners()))
-  Shape { name: tag.name, classes, style: sheet.style_of(lineage), text, lines, area, children }
+  Shape { name: tag.name, classes, style, text, lines, area, children }
 }
 
 fn read_text(edit tokens: List<html.Token>) -> Text {
@@ -101,7 +102,7 @@ fn number(tag: html.Tag, name: Str) -> Int {
   (tag.get(name) else "0").to_int() else panic("every length is a whole number")
 }
 
-fn outline(tag: html.Tag, classes: [Text], text: Str, origin: Point) -> List<Point> {
+fn outline(tag: html.Tag, style: Map<Text, Text>, text: Str, origin: Point) -> List<Point> {
   corner = origin.moved(number(tag, "x"), number(tag, "y"))
   match tag.name {
     "rect" => [corner, corner.moved(number(tag, "width"), number(tag, "height"))]
@@ -110,10 +111,13 @@ fn outline(tag: html.Tag, classes: [Text], text: Str, origin: Point) -> List<Poi
       [center.moved(-radius, -radius), center.moved(radius, radius)]
     }
     "text" => {
+      expect style.get("white-space") == "pre"  // A browser would drop spaces otherwise.
+
       // ASCII is monospaced. Other characters are squares, with an eighth below the baseline.
       size = number(tag, "font-size")
       width = text.char_list().sum(char => if Int(char) < 128 { 6 } else { 10 }) * size / 10
-      start = corner.moved(if classes.has("middle") { -width / 2 } else { 0 }, size.ceil_div(8))
+      is_centered = style.get("text-anchor") == "middle"
+      start = corner.moved(if is_centered { -width / 2 } else { 0 }, size.ceil_div(8))
       [start, start.moved(width, -size)]
     }
     else => []
@@ -183,16 +187,23 @@ fn Shape.is_dotted_line(self) -> Bool {
   @name == "path"
     and @area.right - @area.left >= 10
     and @style.has("stroke-dasharray")
-    and @style.get("stroke") is some(color)
-    and color != "none"
-    and color != yellow
+    and @is_stroked()
+    and @style.get("stroke") != yellow
 }
+
+fn Shape.is_stroked(self) -> Bool { @style.get("stroke") is some(color) and color != "none" }
 
 // A way to get from one point to another, and what's read on the way.
 data Step { from: Point, to: Point, labels: List<Label> = [] }
 
 fn steps_in(page: Shape) -> List<Step> {
-  lines = (page.all("link") + page.all("lead")).flat_map(shape => shape.lines)
+  visible = (page.all("link") + page.all("lead")).filter(shape => shape.is_stroked())
+  lines = visible.flat_map(shape => shape.lines)
+  for line in lines {
+    // A line that strayed could seem to lead somewhere else.
+    expect Area.around(line) == Area.around([line[0], line[line.size - 1]])
+  }
+
   along_lines = lines.map(line => Step { from: line[0], to: line[line.size - 1] })
   across_cards = page.all("card").map(card => {
     Area { left, top, right, bottom } = card.only("face").area
