@@ -19,7 +19,6 @@ pub fn division(stretch: Lattice) -> List<Piece> {
   var path = List<Piece>(), at: Size = 0
   while at < stretch.length() {
     invariant path + route_path(stretch, routes, at) == route_path(stretch, routes, 0)
-    invariant at == 0 or routes[0] is not none
 
     first = routes[at]?.first else panic("every piece leads on to the end")
     path.push(stretch.pieces[first])
@@ -54,10 +53,6 @@ fn routes_to_end(stretch: Lattice) -> List<Route?> {
     // Pieces are sorted by their starts, so the route from a piece's end is final when it's tried.
     invariant every done in index..stretch.pieces.size {
       cannot_improve(routes, stretch.pieces[done])
-    }
-
-    invariant every route in routes {
-      if route?.first is some(first) { first >= index }
     }
 
     rest = routes[piece.end] else continue

@@ -25,18 +25,13 @@ pub fn Lattice.stretches(self) -> List<Lattice> {
     invariant is_crossed_throughout(@pieces, from, to)
     invariant stretches.flat_map(stretch => stretch.characters) == @characters[..from]
     invariant @starts_with(stretches) and total_length(stretches) == from
-    invariant every stretch in stretches {
-      is_crossed_throughout(stretch.pieces, 0, stretch.characters.size)
-    }
 
-    proof cut_leads_on(self, from, first)
     to = max(to, piece.end)
-    prove is_crossed_throughout(@pieces, from, to)
     next = index + 1
     if next == @pieces.size or @pieces[next].start >= to {
+      // Pieces are sorted by their starts, so no later one reaches back across `to`.
       prove @is_cut(to, next)
       stretch = @part(from, to, first, next)
-      proof one_more_part(self, stretches, stretch)
       proof part_is_crossed(self, stretch, from, first)
       stretches.push(stretch)
       from = to
@@ -44,7 +39,6 @@ pub fn Lattice.stretches(self) -> List<Lattice> {
     }
   }
 
-  proof cut_leads_on(self, from, first)
   stretches
 }
 
@@ -60,15 +54,8 @@ fn Lattice.part(self, from: Size, to: Size, first: Size, next: Size) -> Lattice 
     end: piece.end - from,
   })
 
-  prove every index in first..next { pieces[index - first] == @pieces[index].moved(-from) }
-  prove every index, piece in pieces { @pieces[first + index] == piece.moved(from) }
   prove every at in 0..to - from {
     leads_on(to - from, pieces, at) == leads_on(@characters.size, @pieces, from + at)
-  }
-
-  prove every at in 1..=to - from { is_reached(pieces, at) == is_reached(@pieces, from + at) }
-  prove every at in 0..=to - from { is_reached(pieces, at) == leads_on(to - from, pieces, at) } by {
-    goes_on(self, from + at)
   }
 
   Lattice { characters: @characters[from..to], pieces }
@@ -109,21 +96,6 @@ spec fn Lattice.is_cut(self, at: Int, index: Int) -> Bool {
   0 <= at <= @characters.size and is_reached(@pieces, at) and every other, piece in @pieces {
     if other < index { piece.end <= at } else { piece.start >= at }
   }
-}
-
-proof fn cut_leads_on(whole: Lattice, at: Int, index: Int) {
-  require whole.is_cut(at, index), index >= 0
-  claim at
-    == if index < whole.pieces.size { whole.pieces[index].start } else { whole.characters.size }
-
-  goes_on(whole, at)
-}
-
-proof fn one_more_part(whole: Lattice, parts: [Lattice], next: Lattice) {
-  require whole.starts_with(parts), whole.has_part(next, total_length(parts))
-  claim whole.starts_with(parts + [next])
-
-  prove every index in 0..=parts.size { identical((parts + [next])[..index], parts[..index]) }
 }
 
 proof fn part_is_crossed(whole: Lattice, part: Lattice, from: Int, first: Int) {

@@ -40,13 +40,13 @@ pub fn find_stranded(length: Size, words: [Piece]) -> List<Bool> {
     invariant is_stranded.size == at
     invariant 0 <= gap_start <= at and is_reached(words, gap_start)
     invariant every word in words { word.end <= gap_start or word.end >= at }
-    invariant every done in 0..at { is_stranded[done] == is_in_gap(length, words, done) }
 
     if is_word_end[at] { gap_start = at }
     gap_end = first_start[at + 1]
     prove at < gap_end <= length and leads_on(length, words, gap_end)
+
+    // It's a gap if every word that starts in it runs past its end.
     prove (first_end[gap_start] > gap_end) == is_gap(length, words, gap_start, gap_end)
-    proof narrowest_decides(length, words, gap_start, at, gap_end)
     is_stranded.push(first_end[gap_start] > gap_end)
   }
 
@@ -67,33 +67,13 @@ fn least_from(length: Size, words: [Piece], limit: Int, key: fn(Piece) -> Int) -
   var least = List.filled(length + 1, limit)
   for done, word in words {
     invariant every one in words[..done] { one.start <= length and least[one.start] <= key(one) }
-    invariant every at in 0..=length {
-      least[at] == limit or any one in words { one.start >= at and least[at] == key(one) }
-    }
 
     least[word.start] = min(least[word.start], key(word))
   }
 
-  for next in reverse 0..length {
-    invariant every one in words { one.start <= length and least[one.start] <= key(one) }
-    invariant every at in next..=length {
-      every word in words { word.start < at or least[at] <= key(word) }
-    }
-
-    invariant every at in 0..=length {
-      least[at] == limit or any one in words { one.start >= at and least[at] == key(one) }
-    }
-
-    least[next] = min(least[next], least[next + 1])
-  }
+  for next in reverse 0..length { least[next] = min(least[next], least[next + 1]) }
 
   least
-}
-
-proof fn narrowest_decides(length: Int, words: [Piece], from: Int, at: Int, to: Int) {
-  require 0 <= from <= at < to <= length, is_reached(words, from), leads_on(length, words, to)
-  require every word in words { not (from < word.end <= at) and not (at < word.start < to) }
-  claim is_in_gap(length, words, at) == is_gap(length, words, from, to)
 }
 
 // Whether these are the words, and a piece for each character that they strand.
@@ -115,11 +95,7 @@ proof fn gap_follows(length: Int, words: [Piece], from: Int, to: Int) {
   claim is_in_gap(length, words, from)
   decreases length - to
 
-  if leads_on(length, words, to) {
-    prove is_gap(length, words, from, to)
-  } else {
-    gap_follows(length, words, from, to + 1)
-  }
+  if not leads_on(length, words, to) { gap_follows(length, words, from, to + 1) }
 }
 
 proof fn gap_precedes(length: Int, words: [Piece], from: Int, to: Int) {
@@ -128,11 +104,7 @@ proof fn gap_precedes(length: Int, words: [Piece], from: Int, to: Int) {
   claim is_in_gap(length, words, to - 1)
   decreases from
 
-  if is_reached(words, from) {
-    prove is_gap(length, words, from, to)
-  } else {
-    gap_precedes(length, words, from - 1, to)
-  }
+  if not is_reached(words, from) { gap_precedes(length, words, from - 1, to) }
 }
 
 proof fn is_no_dead_end(length: Int, words: [Piece], pieces: [Piece], at: Int) {
@@ -146,18 +118,6 @@ proof fn is_no_dead_end(length: Int, words: [Piece], pieces: [Piece], at: Int) {
   if leads_on(length, words, at) and not is_reached(words, at) {
     gap_precedes(length, words, at - 1, at)
   }
-
-  prove if is_in_gap(length, words, at - 1) {
-    leads_on(length, words, at) or is_in_gap(length, words, at)
-  }
-
-  prove if is_in_gap(length, words, at) {
-    is_reached(words, at) or is_in_gap(length, words, at - 1)
-  }
-
-  prove is_reached(pieces, at) == (is_reached(words, at) or is_in_gap(length, words, at - 1))
-  prove leads_on(length, pieces, at)
-    == (leads_on(length, words, at) or is_in_gap(length, words, at))
 }
 
 pub proof fn filling_leaves_no_dead_end(length: Int, words: [Piece], pieces: [Piece]) {

@@ -60,10 +60,7 @@ proof fn path_splits(whole: Lattice, part: Lattice, from: Int, path: [Piece], at
   claim part.is_path(halves.0, at - from) and whole.is_path(halves.1, to)
   claim joined(halves.0, from, halves.1) == path
 
-  if at < to {
-    prove path.size > 0 and part.pieces.has(path[0].moved(-from))
-    path_splits(whole, part, from, path[1..], path[0].end)
-  }
+  if at < to { path_splits(whole, part, from, path[1..], path[0].end) }
 }
 
 // Whether these are the sentence's stretches from a position on.
@@ -112,8 +109,6 @@ proof fn rest_is_accounted_for(whole: Lattice, stretches: [Stretch], from: Int, 
     (inside, rest) = split(path, from, to)
     path_splits(whole, first.lattice, from, path, from)
     lattice.path_is_short(first.lattice, inside, 0)
-    prove total_cost(first.chosen) <= total_cost(inside)
-    prove first.is_open or spelled_by(inside) == spelled_by(first.chosen)
     rest_is_accounted_for(whole, stretches[1..], to, rest)
   }
 }

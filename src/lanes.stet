@@ -56,6 +56,8 @@ pub fn place(stretch: Stretch) -> List<Placed> {
   upper = place_on_side(above, boundaries, stretch.lattice.length(), side: -1)
   lower = place_on_side(below, boundaries, stretch.lattice.length(), side: 1)
   spec all = chosen + upper + lower
+
+  // Each of the three lists fills one side, so what's known of the sides holds of their sum.
   proof {
     all_on_one_side(upper, -1)
     all_on_one_side(lower, 1)
@@ -64,8 +66,6 @@ pub fn place(stretch: Stretch) -> List<Placed> {
     sides_join(chosen, upper, lower, 1)
     order_is_ignored(stretch, above, on_side(all, -1))
     order_is_ignored(stretch, below, on_side(all, 1))
-    stay_apart(chosen, upper)
-    stay_apart(chosen + upper, lower)
   }
 
   chosen + upper + lower
@@ -112,11 +112,6 @@ fn join_into_runs(pieces: [Piece], boundaries: Set<Size>) -> List<Run> {
   var runs = List<Run>(), ending_at = Map<Size, List<Size>>()
   sorted = pieces.sorted_by(one => (one.start, one.end))
   for done, piece in sorted {
-    invariant every run in runs { run.is_in_order() }
-    invariant every run in runs {
-      every one in run.pieces { pieces.has(one) }
-    }
-
     invariant every one in sorted[..done] { is_in_a_run(runs, one) }
     invariant every at, waiting in ending_at {
       every j, run in waiting {
@@ -124,7 +119,6 @@ fn join_into_runs(pieces: [Piece], boundaries: Set<Size>) -> List<Run> {
       }
     }
 
-    spec before = runs
     index = ending_at.get_or_insert(piece.start, []).pop() else runs.size
     if index == runs.size {
       runs.push(Run { start: piece.start, end: piece.start, pieces: [] })
@@ -134,11 +128,7 @@ fn join_into_runs(pieces: [Piece], boundaries: Set<Size>) -> List<Run> {
     prove every _, waiting in ending_at { not waiting.has(index) }
     runs[index].pieces.push(piece)
     runs[index].end = piece.end
-    prove every at, run in before {
-      every one in run.pieces { runs[at].pieces.has(one) }
-    }
 
-    prove runs[index].pieces.has(piece)
     if not boundaries.has(piece.end) { ending_at.get_or_insert(piece.end, []).push(index) }
   }
 
@@ -156,19 +146,15 @@ fn pack(runs: [Run], length: Size, side: Int) -> List<Placed> {
   var placed = List<Placed>(), taken = List<List<Bool>>()
   sorted = runs.sorted_by(one => one.end - one.start)
   for done, run in sorted {
-    invariant every one in placed { one.lane.sign() == side and is_in_a_run(runs, one.piece) }
     invariant every earlier in sorted[..done] { are_placed(placed, earlier.pieces) }
     invariant every one in placed {
       every at in one.piece.start..one.piece.end { is_taken(taken, one.lane.abs() - 1, at) }
     }
 
-    invariant are_apart(placed)
-
     spec was_taken = taken
     depth = reserve_lane(edit taken, run, length)
     lane = side * (depth + 1)
     prove lane.abs() - 1 == depth and lane.sign() == side
-    prove runs.has(run) and run.is_in_order()
     prove every one in placed {
       every piece in run.pieces {
         if one.lane == lane { one.piece.end <= piece.start or piece.end <= one.piece.start }

@@ -84,7 +84,6 @@ pub fn Lattice.new(sentence: Str, words: Dictionary, unknown_cost: Cost) -> Latt
   prove every piece in pieces { unsorted.has(piece) }
   prove every piece in unsorted { pieces.has(piece) }
   prove every at in 0..characters.size { passes_through(pieces, at) == is_stranded[at] }
-  prove have_own_spans(found)
   proof gaps.filling_leaves_no_dead_end(characters.size, found, pieces)
   proof gaps.order_is_ignored(characters.size, found, pieces.filter(piece => not piece.is_missing))
   Lattice { characters, pieces }
@@ -155,15 +154,7 @@ fn find_words(characters: [Text], words: Dictionary) -> List<Piece> {
 
   var found = List<Piece>()
   for start in 0..characters.size {
-    invariant every piece in found { is_word(piece, characters, words) }
-    invariant every piece: Piece {
-      if lengths_agree(characters, words) and is_word(piece, characters, words) {
-        piece.start >= start or found.has(piece)
-      }
-    }
-
     for tried, length in words.word_lengths {
-      invariant every piece in found { is_word(piece, characters, words) }
       invariant every piece: Piece {
         if lengths_agree(characters, words)
             and is_word(piece, characters, words)

@@ -103,8 +103,6 @@ fn wrap(widths: [Int], limit: Int) -> List<(Int, Int)> {
 
   var rows = List<(Int, Int)>(), from = 0, used = 0
   for at, width in widths {
-    invariant rows.flat_map(row => range_list(row.0, row.1)) == range_list(0, from)
-    invariant every row in rows { is_row(widths, limit, row.0, row.1) }
     invariant 0 <= from <= at and used == widths[from..at].sum()
     invariant from == at or is_row(widths, limit, from, at)
 

@@ -64,7 +64,6 @@ pub proof fn gets_to_end(whole: Lattice, at: Int) {
   claim whole.is_path(whole.path_from(at), at)
   decreases whole.characters.size - at
 
-  goes_on(whole, at)
   if whole.pieces.first_where(piece => piece.start == at) is some(next) {
     gets_to_end(whole, next.end)
   }
@@ -75,7 +74,6 @@ pub proof fn comes_from_start(whole: Lattice, rest: [Piece], at: Int) {
   claim whole.is_division(whole.path_to(at) + rest)
   decreases at
 
-  goes_on(whole, at)
   if whole.pieces.first_where(piece => piece.end == at) is some(last) {
     comes_from_start(whole, [last] + rest, last.start)
   }

@@ -70,7 +70,6 @@ pub fn Reading.new(sentence: Lattice) -> Reading {
 
   parts = sentence.stretches()
   stretches = parts.map(part => Stretch.new(part))
-  prove identical(stretches.map(stretch => stretch.lattice), parts)
   proof joining.stretches_decide_sentence(sentence, stretches)
   Reading { stretches }
 }

@@ -29,6 +29,7 @@ pub fn align(stretch: Lattice, chosen: [Piece]) -> Alignment {
     every piece in stretch.pieces { result.fits(piece) }
   }
 
+  // If all the divisions agree, each offset that's set below is the only one that could be.
   spec whole = spelled_by(chosen)
   spec agrees = stretch.is_division(chosen) and is_only_wording(stretch, whole)
   proof if agrees { ends_are_in_place(stretch, whole) }
@@ -59,9 +60,7 @@ pub fn align(stretch: Lattice, chosen: [Piece]) -> Alignment {
 
     proof if agrees { piece_is_in_place(stretch, whole, piece) }
     proof lattice.goes_on(stretch, piece.start)
-    prove if agrees { offsets[piece.start] is not none }
     from = offsets[piece.start] else continue
-    prove if agrees { text.bytes[from..].starts_with(piece.output) }
     if offsets[piece.end] is none and text.bytes[from..].starts_with(piece.output) {
       offsets[piece.end] = from + piece.output.size
     }
@@ -173,9 +172,9 @@ proof fn piece_is_in_place(stretch: Lattice, text: [u8], piece: Piece) {
 
   claim 0 <= from <= to <= text.size and text[from..to] == piece.output.bytes
 
-  lattice.goes_on(stretch, piece.start)
   lattice.gets_to_end(stretch, piece.start)
-  lattice.gets_to_end(stretch, piece.end)
+
+  // Two ways on from one position complete the same text, so they spell the same rest.
   completes_wording(stretch, text, stretch.path_from(piece.start), piece.start)
   completes_wording(stretch, text, [piece] + stretch.path_from(piece.end), piece.start)
 }

@@ -64,10 +64,6 @@ proof fn placed_piece_has_card(drawn: Drawn, piece: Piece, side: Int) {
 
   prove on_side(drawn.placed, side).has(piece)
     == any one in drawn.placed { one.piece == piece and one.lane.sign() == side }
-  prove every index, one in drawn.placed {
-    drawn.layout.cards[index].piece == one.piece
-      and drawn.layout.cards[index].y.sign() == one.lane.sign()
-  }
 }
 
 // Whether each leg of this path is whole on one side.
@@ -123,7 +119,6 @@ proof fn division_is_drawn(drawn: Drawn, path: [Piece]) {
   claim drawn.layout.draws(path)
 
   if path.size > 0 {
-    detours.middle_is_reached(drawn.stretch, 0)
     leg_has_side(drawn, path)
     rest_is_drawn(drawn, path, drawn.side_of(path))
   }
@@ -180,7 +175,7 @@ proof fn lanes_become_paths(drawn: Drawn) {
       layout.draws(path)
     }
   } by {
-    division_is_drawn(drawn, path)
+    division_is_drawn(drawn, path)  // It's followed a leg at a time.
   }
 
   claim layout.draws(stretch.chosen) by { division_is_drawn(drawn, stretch.chosen) }

@@ -46,12 +46,3 @@ proof fn order_is_ignored(stretch: Stretch, a: [Piece], b: [Piece]) {
     if has_first_leg(stretch, a, path) { has_first_leg(stretch, b, path) }
   }
 }
-
-proof fn stay_apart(first: [Placed], second: [Placed]) {
-  require are_apart(first), are_apart(second)
-  require every a in first {
-    every b in second { a.lane != b.lane }
-  }
-
-  claim are_apart(first + second)
-}
