@@ -11,13 +11,27 @@ pub table Font | size: Int {
 }
 
 pub fn width(text: Str, font: Font) -> Int {
-  var tenths = 0
-  for character in unicode.graphemes(text) {
-    tenths += if character.is_ascii() { 6 } else { 10 }
+  var hundredths = 0
+  for character in unicode.graphemes(text) { hundredths += relative_width(character) }
+
+  (hundredths * font.size).ceil_div(100)
+}
+
+// In hundredths of the font's size. These are rounded up, since an error adds up along a line.
+fn relative_width(character: Str) -> Int {
+  if character.is_ascii() { return 61 }
+  for char in character.chars {
+    if is_wide_symbol(char) { return 145 }
   }
 
-  (tenths * font.size).ceil_div(10)
+  100
+}
+
+// Emoji and some arrows are wider than a Chinese character. U+FE0F makes an emoji of what's before.
+fn is_wide_symbol(char: Char) -> Bool {
+  char is '\u{2190}'..='\u{2bff}' | '\u{fe0f}' | '\u{1f000}'..='\u{1faff}'
 }
 
 expect width("記憶體", :output) == 60
-expect width("8G葛\u{e0100}", :output) == 44
+expect width("8G葛\u{e0100}", :output) == 45
+expect width(each("😀", "1\u{fe0f}\u{20e3}"), :output) == 29

@@ -167,6 +167,18 @@ test "there's room for long texts and costs, deep stacks of lanes and large coun
   expect_nothing_hidden(page)
 }
 
+test "emoji and long arrows stay on their card, and on the page" {
+  symbol = each("😀", "⟹")
+  whole =
+    each(lattice_of("哈哈", "哈,{symbol.repeat(6)},1"), lattice_of("好{symbol}".repeat(40), ""))
+  expect_nothing_hidden(viewer.read_svg(svg([Reading.new(whole)], 1200)))
+}
+
+test "a very long line of ASCII stays on the page" {
+  whole = lattice_of("x".repeat(2500), "")
+  expect_nothing_hidden(viewer.read_svg(svg([Reading.new(whole)], 20_000)))
+}
+
 test "each sentence's heading, converted text and rows come in that order down the page" {
   page_number = each(0..page_count)
   page = sample_page(page_number)

@@ -113,15 +113,23 @@ fn outline(tag: html.Tag, style: Map<Text, Text>, text: Str, origin: Point) -> L
     "text" => {
       expect style.get("white-space") == "pre"  // A browser would drop spaces otherwise.
 
-      // ASCII is monospaced. Other characters are squares, with an eighth below the baseline.
+      // An eighth of the font's size is below the baseline.
       size = number(tag, "font-size")
-      width = text.char_list().sum(char => if Int(char) < 128 { 6 } else { 10 }) * size / 10
+      width = text.char_list().sum(glyph_width) * size / 1000
       is_centered = style.get("text-anchor") == "middle"
       start = corner.moved(if is_centered { -width / 2 } else { 0 }, size.ceil_div(8))
       [start, start.moved(width, -size)]
     }
     else => []
   }
+}
+
+// In thousandths of the font's size, as measured in a browser. Chinese characters are square.
+table glyph_width(char: Char) -> Int {
+  '\u{0}'..='\u{7f}' => 602
+  '😀'               => 1250
+  '⟹'                => 1434
+  else               => 1000
 }
 
 fn read_path(commands: Str, origin: Point) -> List<List<Point>> {
