@@ -10,16 +10,20 @@
   the text, so a word that's listed twice is refused.
 - **What does a missing character cost?** Dictionaries have their own scales, so it costs 1 more
   than the dearest word (1 if there are no words), unless `--unknown-cost` says otherwise.
+- **Must plain text mark a missing character too?** Only its card is marked. `--text`, and the
+  converted sentence above the cards, show it unchanged and unmarked, so that they can be copied.
 
 ## Rules that must always hold
 1. Every path that I can follow in the picture covers each character of my sentence exactly once,
-   and in order.
+   and in order, even if it wraps. None comes to a dead end.
 2. A stretch is collapsed only if all of its divisions give the same wording.
 3. A stretch is opened only if two of its divisions give different wording, and then every one of
    its divisions is a path in the picture.
 4. No division is cheaper than the one that's chosen.
-5. A character that my dictionary lacks comes through unchanged, and is marked.
-6. No word in the picture hides another.
+5. A character that my dictionary lacks comes through unchanged, and is marked, on a detour too.
+6. No word in the picture hides another. Nor does a row, a panel or a sentence, and none runs off
+   the page.
+7. The words that are found are just my dictionary's, with their replacements and costs.
 
 ## Other rules
 - A stretch runs between two neighboring boundaries that no word crosses. It opens however dear its

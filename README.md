@@ -45,18 +45,38 @@ Open it in a browser that has a Chinese font. Each card is a word, with its sour
 
 ## What's proved and what's tested
 
-Proved, for any stretch and the words that were found in it:
+The proofs start from a sentence and a dictionary that have been read, and stop at positions on the
+page. They cover every run that finishes, but don't rule out a crash.
 
-- The chosen division covers each character exactly once and in order, and no division is cheaper.
-- A stretch is collapsed only if all of its divisions give the same wording.
-- A character that's treated as missing has itself as its output.
-- In the layout, a card leads only to cards that start where it ends in the source. Only the
-  stretch's first and last words touch its two ends.
+**Proved**
 
-Only tested, against a slow model that lists every division of 1,500 small samples: finding the
-words and the missing characters, cutting a sentence into stretches, that a stretch opens only if
-two wordings differ, that an open one shows every division and has no dead end, the other wordings
-that are listed, and that no cards overlap. The SVG itself is tested by following its lines and
-checking its marks. Reading and saving files is tested too.
+- *Words.* Each word that's found is in the dictionary, with its replacement and its cost. None is
+  overlooked, provided that a word has as many characters alone as it has in the sentence. That
+  proviso is only tested, on flags, joined emoji and other hard cases.
+- *Missing characters.* A character passes through just where the words leave it in a gap, as
+  NOTES.md defines one, and it's unchanged.
+- *Stretches.* Cutting a sentence keeps each character once and in order, and each word in its
+  place. There's a cut wherever no word crosses.
+- *The choice.* Every sentence has a complete division. The chosen one covers each character once
+  and in order, and no division of the whole sentence is cheaper. The converted text and the total
+  cost are that division's.
+- *Opening.* A stretch is open exactly when two of its divisions give different wording.
+- *A stretch's layout.* Every path through its cards is a division, and none comes to a dead end.
+  The middle line is the chosen division, and an open stretch has a path for every other. No two
+  cards overlap.
+- *The page's layout.* Wrapping keeps each item once and in order, and only a row with a single item
+  can be too wide. The spaces set aside for stretches, headings and lines of text don't overlap, and
+  are within the page. That each drawing stays in its space is only tested.
 
-Checked on every run: that each stretch has a complete division.
+**Only tested**
+
+- The SVG itself. Tests read it back, and compare it with a slow model that lists every division of
+  1,500 small samples. They follow its lines across rows and sentences at four page widths, look for
+  the mark on each missing character (on detours too), and check its costs and counts. They also
+  check that no row, panel, card or text covers another or runs off the page.
+- Which division wins a tie, which side a detour goes on, the other wordings that are listed, and
+  the count of a stretch's divisions.
+- Reading the dictionary and the sentences, the options, `--text`, and saving.
+
+The width of text is estimated, by both the program and the tests, since your browser picks the
+fonts. An unusually wide glyph can still run over its card or the page's edge.
