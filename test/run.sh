@@ -26,6 +26,10 @@ expect_text saved '≠ 内存在 +1'
 expect_exit 0 "$PROGRAM" words < in
 diff saved out
 
+expect_exit 2 "$PROGRAM" words -o in < in
+expect_text err '--out is one of the inputs'
+printf '内存在\n' | diff - in
+
 expect_exit 2 "$PROGRAM" words missing
 expect_text err 'no such file or folder'
 
