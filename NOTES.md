@@ -41,4 +41,5 @@
 - A word that's in both a harmless detour and one that changes the wording is drawn on both sides.
 - A row never breaks inside a stretch. The picture grows past `--width` to hold one.
 - A control character that XML forbids is drawn as U+FFFD. `--text` leaves it as it is.
-- `-o` is refused if it's the same file as DICTIONARY or SENTENCES.
+- `-o` is refused if it's the same file as DICTIONARY or SENTENCES, even one that's given as
+  `< FILE`. A file that comes through a pipe can't be recognized.

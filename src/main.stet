@@ -53,19 +53,30 @@ fn read_sentences(path: Path?) -> List<Text> {
   sentences
 }
 
+// With no path, the input is the file that standard input is redirected from, if any. That can only
+// be told before it's read.
+fn stat_input(path: Path?) -> io.Stat? {
+  if path is some(named) {
+    return io.stat(named) catch e { fail Failure.bad_input("{e}") }
+  }
+
+  if Stdin.stat_file() is :ok(redirected) { redirected } else { none }
+}
+
 fn refuse_to_overwrite(input: Path?, out: Path?) {
-  (some(from), some(to)) = (input, out) else return
-  is_same = io.is_same_file(from, to) catch e { fail Failure.write_failed("{e}") }
-  if is_same { fail Failure.bad_input("--out is one of the inputs") }
+  to = out else return
+  from = stat_input(input) else return
+  existing = io.stat(to) catch e { fail Failure.write_failed("{e}") }
+  if existing?.is_same_file(from) == true { fail Failure.bad_input("--out is one of the inputs") }
 }
 
 fn run(options: Options) {
-  words = read_dictionary(options.dictionary)
-  sentences = read_sentences(options.sentences?.path())
   out = options.out?.path()
   refuse_to_overwrite(options.dictionary.path(), out)
   refuse_to_overwrite(options.sentences?.path(), out)
 
+  words = read_dictionary(options.dictionary)
+  sentences = read_sentences(options.sentences?.path())
   unknown_cost = options.unknown_cost.map(cost.of) else words.default_unknown_cost()
   readings = sentences.map(sentence => Reading.new(Lattice.new(sentence, words, unknown_cost)))
   output = if options.text {
