@@ -27,6 +27,15 @@ test "a word isn't blamed for the change that the one before it makes" {
   expect drawn.count("class='card other above'") == 1
 }
 
+test "a word that drops a character is blamed, and not the harmless detour that it joins" {
+  rows = "一点,一點,1 儿戏,兒戲,1 一点儿,一點,3 儿,兒,3 戏,戲,3"
+  cards = viewer.read_svg(picture("一点儿戏", rows)).all("card")
+  orange = cards.filter(card => card.classes.has("rewording"))
+  below = cards.filter(card => card.area.top > cards[0].area.bottom)
+  expect orange.map(card => card.only("source").text) == ["一点儿"]
+  expect below.map(card => card.only("source").text) == ["儿", "戏"]
+}
+
 test "a collapsed stretch shows one division, and counts them all" {
   drawn = picture("研究生命", "研究生,,2 研究,,1 生命,,1 命,,1")
   expect not drawn.contains("class='panel'")
