@@ -40,7 +40,8 @@ test "every path is one of the model's divisions, and an open stretch draws them
 }
 
 test "a path that never goes above the middle has the chosen wording" {
-  sample = model.sample(each(0..model.sample_count))
+  seed = each(0..model.sample_count)
+  sample = each(model.sample(seed), model.shifting_sample(seed))
   for stretch in reading.Reading.new(sample_lattice(sample)).stretches {
     drawn = Figure.new(stretch)
     lower = drawn.cards.filter(card => card.y >= 0)

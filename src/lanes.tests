@@ -1,5 +1,5 @@
 import ./fixtures { lattice_of, sample_lattice, spelled }
-import ./model
+import ./model { Detour, Span }
 
 // The first stretch's lanes, from the top down.
 fn lanes_of(sentence: Str, rows: Str) -> List<Text> {
@@ -40,4 +40,43 @@ test "an open stretch places every piece, and none overlaps another in its lane"
       }
     }
   }
+}
+
+// A sentence's words, by how they're drawn. `open` has all that are in an open stretch.
+data Sides { above: Set<Span>, below: Set<Span>, orange: Set<Span>, open: Set<Span> }
+
+fn sides_of(sample: model.Sample) -> Sides {
+  var sides = Sides { above: Set(), below: Set(), orange: Set(), open: Set() }, from = 0
+  for stretch in reading.Reading.new(sample_lattice(sample)).stretches {
+    for Placed { piece, lane } in place(stretch) {
+      span = Span { start: from + piece.start, end: from + piece.end }
+      if lane < 0 { sides.above.add(span) }
+      if lane > 0 { sides.below.add(span) }
+      if not stretch.wording.fits(piece) { sides.orange.add(span) }
+      if stretch.is_open { sides.open.add(span) }
+    }
+
+    from += stretch.lattice.length()
+  }
+
+  sides
+}
+
+fn spans_of(detours: [Detour]) -> Set<Span> { Set.of(detours.flat_map(detour => detour.spans)) }
+
+test "detours that change the wording are above with an orange word, and harmless ones are below" {
+  seed = each(0..model.sample_count)
+  sample = each(model.sample(seed), model.shifting_sample(seed))
+  sides = sides_of(sample)
+  detours = sample.detours()
+  changing = detours.filter(detour => not detour.is_harmless)
+  harmless = detours.filter(detour => detour.is_harmless)
+
+  expect sides.above == spans_of(changing) and sides.above.has_all(sides.orange)
+  expect changing.all(detour => detour.spans.any(span => sides.orange.has(span)))
+  expect spans_of(harmless).has_all(sides.below) and not sides.below.has_any(sides.orange)
+
+  // Two that clash can't both be below, where every path has to keep the wording.
+  clear = harmless.filter(detour => not harmless.any(other => detour.clashes_with(other)))
+  expect sides.below.has_all(spans_of(clear).intersection(sides.open))
 }

@@ -28,6 +28,30 @@ pub fn sample(seed: Int) -> Sample {
   Sample { characters: draw_characters(edit rng, 9), words, unknown_cost: rng.below(7) }
 }
 
+// Here, a replacement drops a character or repeats one, so divisions often get to the same boundary
+// with more or less of the same wording.
+pub fn shifting_sample(seed: Int) -> Sample {
+  var rng = random.new(u64(seed)), words = List<Word>()
+  characters = List.filled_by(7, _ => alphabet[rng.below(2)])
+  for _ in 0..12 {
+    start = rng.below(characters.size)
+    var spelling = copy characters[start..].first_items(1 + rng.below(3))
+    source = spelling.join("")
+    at = rng.below(spelling.size)
+    match rng.below(4) {
+      0 => spelling.insert(at, spelling[at])
+      1 if spelling.size > 1 => _ = spelling.remove(at)
+      else => {}
+    }
+
+    if not words.any(word => word.source == source) {
+      words.push(Word { source, output: spelling.join(""), cost: rng.below(7) })
+    }
+  }
+
+  Sample { characters, words, unknown_cost: 7 }
+}
+
 pub fn Sample.sentence(self) -> Text { @characters.join("") }
 
 pub fn Sample.csv(self) -> Text {
@@ -118,3 +142,50 @@ pub fn Sample.drawn_divisions(self) -> List<Division> {
 pub fn Division.wording(self) -> Text { @words.map(word => word.output).join("") }
 
 pub fn Division.cost(self) -> Int { @words.sum(word => word.cost) }
+
+// A word's place in the sentence.
+pub data Span { start: Int, end: Int }
+
+// `offsets` has the size of the sentence's wording up to each boundary inside the detour.
+pub data Detour { spans: List<Span>, offsets: Map<Int, Int>, is_harmless: Bool }
+
+fn Division.spans(self, from: Int) -> List<Span> {
+  var spans = List<Span>(), start = from
+  for word in @words {
+    end = start + word.source.char_count()
+    spans.push(Span { start, end })
+    start = end
+  }
+
+  spans
+}
+
+// Every way to leave the cheapest division, as far as the next boundary of it that the way meets.
+pub fn Sample.detours(self) -> List<Detour> {
+  best = @cheapest()
+  cuts = [0] + best.spans(0).map(span => span.end)
+  var detours = List<Detour>()
+  for last, to in cuts {
+    for first, from in cuts[..last] {
+      bypassed = Division { words: best.words[first..last] }
+      for way in @divisions_between(from, to) {
+        spans = way.spans(from)
+        if way == bypassed or spans[1..].any(span => cuts.has(span.start)) { continue }
+        var offsets = Map<Int, Int>()
+        for index in 1..spans.size {
+          before = Division { words: best.words[..first] + way.words[..index] }
+          offsets[spans[index].start] = before.wording().size
+        }
+
+        detours.push(Detour { spans, offsets, is_harmless: way.wording() == bypassed.wording() })
+      }
+    }
+  }
+
+  detours
+}
+
+// Whether switching from one to the other, where they meet, would drop or repeat some wording.
+pub fn Detour.clashes_with(self, other: Detour) -> Bool {
+  @offsets.any((at, offset) => other.offsets.get(at) is some(theirs) and theirs != offset)
+}
