@@ -39,6 +39,9 @@
 - An open stretch lists its three cheapest other wordings, and then … if it has more. A collapsed
   one counts its divisions up to 9999.
 - A word that's in both a harmless detour and one that changes the wording is drawn on both sides.
+- Every path below the line keeps the wording. So a harmless detour may be only above if switching
+  to it from another, where they meet, would drop or repeat some wording. It may also be if it runs
+  through wording that repeats itself more than 16 times.
 - A row never breaks inside a stretch. The picture grows past `--width` to hold one.
 - A control character that XML forbids is drawn as U+FFFD. `--text` leaves it as it is.
 - `-o` is refused if it's the same file as DICTIONARY or SENTENCES, even one that's given as

@@ -51,6 +51,19 @@ pub fn align(stretch: Lattice, chosen: [Piece]) -> Alignment {
 
   offsets[0] = 0
   offsets[stretch.length()] = text.size
+
+  // Ways can get to one position with more or less of the wording. One that goes on to rejoin the
+  // chosen division is aligned first, so that it isn't blamed for what another drops or adds.
+  rejoining = rejoining_offsets(stretch, text, offsets)
+  for piece in stretch.pieces {
+    invariant offsets[0] == 0 and offsets[stretch.length()] == text.size
+    invariant if agrees { are_in_place(stretch, whole, offsets) }
+
+    proof if agrees { piece_is_in_place(stretch, whole, piece) }
+    to = next_offset(text, offsets, piece) else continue
+    if rejoining[piece.end].has(to) { offsets[piece.end] = to }
+  }
+
   for index, piece in stretch.pieces {
     invariant offsets[0] == 0 and offsets[stretch.length()] == text.size
     invariant if agrees { are_in_place(stretch, whole, offsets) }
@@ -60,10 +73,7 @@ pub fn align(stretch: Lattice, chosen: [Piece]) -> Alignment {
 
     proof if agrees { piece_is_in_place(stretch, whole, piece) }
     proof lattice.goes_on(stretch, piece.start)
-    from = offsets[piece.start] else continue
-    if offsets[piece.end] is none and text.bytes[from..].starts_with(piece.output) {
-      offsets[piece.end] = from + piece.output.size
-    }
+    if next_offset(text, offsets, piece) is some(to) { offsets[piece.end] = to }
   }
 
   // Aligning from the end too keeps a piece from being blamed for the one before it.
@@ -96,6 +106,40 @@ pub fn align(stretch: Lattice, chosen: [Piece]) -> Alignment {
   }
 
   alignment
+}
+
+// The offset that a piece gives to its end, if that has none yet and the piece spells what's next.
+fn next_offset(text: Str, offsets: [Size?], piece: Piece) -> Size? {
+  from = try offsets[piece.start]
+  if offsets[piece.end] is not none or not text.bytes[from..].starts_with(piece.output) {
+    return none
+  }
+
+  from + piece.output.size
+}
+
+// Only a wording that repeats itself has more, and trying them all would take quadratic time.
+const most_offsets_tried = 16
+
+// For each position, the offsets from which some way spells the wording as far as a position that
+// has its offset already.
+fn rejoining_offsets(stretch: Lattice, text: Str, offsets: [Size?]) -> List<List<Size>> {
+  var rejoining = List.filled(offsets.size, List<Size>())
+  for at, offset in offsets {
+    if offset is some(known) { rejoining[at].push(known) }
+  }
+
+  for piece in reverse stretch.pieces {
+    if offsets[piece.start] is not none { continue }
+    for to in copy rejoining[piece.end] {
+      edit found = rejoining[piece.start]
+      if found.size < most_offsets_tried and text.bytes[..to].ends_with(piece.output) {
+        found.push_unique(to - piece.output.size)
+      }
+    }
+  }
+
+  rejoining
 }
 
 // Whether a piece writes just what the chosen wording has in its place.
