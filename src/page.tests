@@ -36,6 +36,15 @@ test "a word that drops a character is blamed, and not the harmless detour that 
   expect below.map(card => card.only("source").text) == ["儿", "戏"]
 }
 
+test "a word that drops a character is blamed, and not the one after it" {
+  rows = "女孩,,1 儿子,兒子,1 女孩儿,女孩,3 子,,3"
+  cards = viewer.read_svg(picture("女孩儿子", rows)).all("card")
+  orange = cards.filter(card => card.classes.has("rewording"))
+
+  // 儿 isn't in the dictionary, so it passes through where the chosen wording has 兒.
+  expect orange.map(card => card.only("source").text) == ["儿", "女孩儿"]
+}
+
 test "a collapsed stretch shows one division, and counts them all" {
   drawn = picture("研究生命", "研究生,,2 研究,,1 生命,,1 命,,1")
   expect not drawn.contains("class='panel'")
