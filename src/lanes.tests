@@ -1,5 +1,6 @@
+import random
 import ./fixtures { lattice_of, sample_lattice, spelled }
-import ./model { Detour, Span }
+import ./model { Detour, Span, Word }
 
 // The first stretch's lanes, from the top down.
 fn lanes_of(sentence: Str, rows: Str) -> List<Text> {
@@ -79,4 +80,26 @@ test "detours that change the wording are above with an orange word, and harmles
   // Two that clash can't both be below, where every path has to keep the wording.
   clear = harmless.filter(detour => not harmless.any(other => detour.clashes_with(other)))
   expect sides.below.has_all(spans_of(clear).intersection(sides.open))
+}
+
+test "if just one word is replaced, and it isn't chosen, then just that word is orange" {
+  characters: List<Text> = ["a", "b", "c", "d", "e"]
+  start = each(0..4)
+  end = start + 2
+  source = characters[start..end].join("")
+  output: Text = each(characters[start], characters[start + 1], "X{source}", "{source}X", "XY")
+
+  var rng = random.new(u64(each(0..100))), words: List<Word> = [Word { source, output, cost: 99 }]
+  for to in 1..=characters.size {
+    for from in 0..to {
+      other = characters[from..to].join("")
+      if other != source and rng.below(2) == 0 {
+        words.push(Word { source: other, output: other, cost: rng.below(7) })
+      }
+    }
+  }
+
+  sample = model.Sample { characters, words, unknown_cost: 7 }
+  is_chosen = sample.cheapest().words.has(words[0])
+  expect is_chosen or sides_of(sample).orange.keys() == [Span { start, end }]
 }
