@@ -42,6 +42,8 @@
 - Every path below the line keeps the wording. So a harmless detour may be only above if switching
   to it from another, where they meet, would drop or repeat some wording. It may also be if it runs
   through wording that repeats itself more than 16 times.
+- If either of two words could be blamed for a change, the orange one is the one whose replacement
+  has another length than it does, or failing that the later one.
 - A row never breaks inside a stretch. The picture grows past `--width` to hold one.
 - A control character that XML forbids is drawn as U+FFFD. `--text` leaves it as it is.
 - `-o` is refused if it's the same file as DICTIONARY or SENTENCES, even one that's given as

@@ -1,4 +1,5 @@
 // Finds the pieces that can change a stretch's wording, without listing its divisions.
+import unicode
 import ./lattice { Lattice, Piece }
 
 pub spec fn spelled_by(path: [Piece]) -> [u8] {
@@ -13,7 +14,7 @@ pub spec fn is_only_wording(stretch: Lattice, text: [u8]) -> Bool {
 }
 
 // The chosen wording, and the byte of it that each position in the source corresponds to. A
-// position has none if no path to it spells the start of that wording, and none from it the end.
+// position has none if no word leads to or from it that could be aligned with that wording.
 pub type Alignment { pub readonly text: Text, offsets: List<Size?> }
 
 pub fn align(stretch: Lattice, chosen: [Piece]) -> Alignment {
@@ -52,43 +53,14 @@ pub fn align(stretch: Lattice, chosen: [Piece]) -> Alignment {
   offsets[0] = 0
   offsets[stretch.length()] = text.size
 
-  // Ways can get to one position with more or less of the wording. One that goes on to rejoin the
-  // chosen division is aligned first, so that it isn't blamed for what another drops or adds.
-  rejoining = rejoining_offsets(stretch, text, offsets)
-  for piece in stretch.pieces {
-    invariant offsets[0] == 0 and offsets[stretch.length()] == text.size
-    invariant if agrees { are_in_place(stretch, whole, offsets) }
-
-    proof if agrees { piece_is_in_place(stretch, whole, piece) }
-    to = next_offset(text, offsets, piece) else continue
-    if rejoining[piece.end].has(to) { offsets[piece.end] = to }
-  }
-
-  for index, piece in stretch.pieces {
-    invariant offsets[0] == 0 and offsets[stretch.length()] == text.size
-    invariant if agrees { are_in_place(stretch, whole, offsets) }
-    invariant if agrees {
-      every done in 0..index { has_both_ends(offsets, stretch.pieces[done]) }
-    }
-
-    proof if agrees { piece_is_in_place(stretch, whole, piece) }
-    proof lattice.goes_on(stretch, piece.start)
-    if next_offset(text, offsets, piece) is some(to) { offsets[piece.end] = to }
-  }
-
-  // Aligning from the end too keeps a piece from being blamed for the one before it.
-  for piece in reverse stretch.pieces {
-    invariant offsets[0] == 0 and offsets[stretch.length()] == text.size
-    invariant if agrees { are_in_place(stretch, whole, offsets) }
-    invariant if agrees {
-      every one in stretch.pieces { has_both_ends(offsets, one) }
-    }
-
-    to = offsets[piece.end] else continue
-    if offsets[piece.start] is none and text.bytes[..to].ends_with(piece.output) {
-      offsets[piece.start] = to - piece.output.size
-    }
-  }
+  // Ways can get to one position with more or less of the wording, and the first to be aligned
+  // escapes the blame. So harmless detours go first, and then words that keep their length.
+  rejoining = rejoining_places(stretch, text, offsets)
+  align_ends(stretch, text, edit offsets, (piece, to) => rejoining.has((piece.end, to)))
+  align_ends(stretch, text, edit offsets, (piece, _) => keeps_length(piece))
+  align_starts(stretch, text, edit offsets, keeps_length)
+  align_ends(stretch, text, edit offsets, (_, _) => true)
+  align_starts(stretch, text, edit offsets, _ => true)
 
   alignment = Alignment { text, offsets }
   prove every path: List<Piece> {
@@ -108,38 +80,97 @@ pub fn align(stretch: Lattice, chosen: [Piece]) -> Alignment {
   alignment
 }
 
-// The offset that a piece gives to its end, if that has none yet and the piece spells what's next.
-fn next_offset(text: Str, offsets: [Size?], piece: Piece) -> Size? {
-  from = try offsets[piece.start]
-  if offsets[piece.end] is not none or not text.bytes[from..].starts_with(piece.output) {
-    return none
+fn keeps_length(piece: Piece) -> Bool {
+  unicode.grapheme_count(piece.output) == piece.end - piece.start
+}
+
+// Gives an offset to the end of each piece that spells what comes after its start.
+fn align_ends(
+  stretch: Lattice,
+  text: Str,
+  edit offsets: List<Size?>,
+  may_end_at: fn(Piece, Size) -> Bool,
+) {
+  spec agrees =
+    is_only_wording(stretch, text.bytes) and are_in_place(stretch, text.bytes, old offsets)
+  spec aligns_all = (old offsets)[0] is not none and every piece in stretch.pieces {
+    every to: Size { may_end_at(piece, to) }
   }
 
-  from + piece.output.size
+  require offsets.size == stretch.length() + 1
+
+  claim adds_to(old offsets, offsets)
+  claim if agrees { are_in_place(stretch, text.bytes, offsets) }
+  claim if agrees and aligns_all {
+    every piece in stretch.pieces { has_both_ends(offsets, piece) }
+  }
+
+  for index, piece in stretch.pieces {
+    invariant adds_to(old offsets, offsets)
+    invariant if agrees { are_in_place(stretch, text.bytes, offsets) }
+    invariant if agrees and aligns_all {
+      every done in 0..index { has_both_ends(offsets, stretch.pieces[done]) }
+    }
+
+    proof if agrees { piece_is_in_place(stretch, text.bytes, piece) }
+    proof lattice.goes_on(stretch, piece.start)
+    from = offsets[piece.start] else continue
+    if offsets[piece.end] is none and text.bytes[from..].starts_with(piece.output) {
+      to = from + piece.output.size
+      if may_end_at(piece, to) { offsets[piece.end] = to }
+    }
+  }
+}
+
+// Aligning from the end too keeps a piece from being blamed for the one before it.
+fn align_starts(
+  stretch: Lattice,
+  text: Str,
+  edit offsets: List<Size?>,
+  may_align: fn(Piece) -> Bool,
+) {
+  spec agrees =
+    is_only_wording(stretch, text.bytes) and are_in_place(stretch, text.bytes, old offsets)
+
+  claim adds_to(old offsets, offsets)
+  claim if agrees { are_in_place(stretch, text.bytes, offsets) }
+
+  for piece in reverse stretch.pieces {
+    invariant adds_to(old offsets, offsets)
+    invariant if agrees { are_in_place(stretch, text.bytes, offsets) }
+
+    proof if agrees { piece_is_in_place(stretch, text.bytes, piece) }
+    to = offsets[piece.end] else continue
+    if offsets[piece.start] is none and text.bytes[..to].ends_with(piece.output) {
+      if may_align(piece) { offsets[piece.start] = to - piece.output.size }
+    }
+  }
 }
 
 // Only a wording that repeats itself has more, and trying them all would take quadratic time.
 const most_offsets_tried = 16
 
-// For each position, the offsets from which some way spells the wording as far as a position that
-// has its offset already.
-fn rejoining_offsets(stretch: Lattice, text: Str, offsets: [Size?]) -> List<List<Size>> {
-  var rejoining = List.filled(offsets.size, List<Size>())
+// The (position, offset) pairs from which some way spells the wording as far as a position that has
+// its offset already.
+fn rejoining_places(stretch: Lattice, text: Str, offsets: [Size?]) -> Set<(Size, Size)> {
+  var places = Set<(Size, Size)>(), offsets_at = List.filled(offsets.size, List<Size>())
   for at, offset in offsets {
-    if offset is some(known) { rejoining[at].push(known) }
+    if offset is some(known) { offsets_at[at].push(known) }
   }
 
   for piece in reverse stretch.pieces {
     if offsets[piece.start] is not none { continue }
-    for to in copy rejoining[piece.end] {
-      edit found = rejoining[piece.start]
+    for to in copy offsets_at[piece.end] {
+      edit found = offsets_at[piece.start]
       if found.size < most_offsets_tried and text.bytes[..to].ends_with(piece.output) {
-        found.push_unique(to - piece.output.size)
+        from = to - piece.output.size
+        found.push_unique(from)
+        places.add((piece.start, from))
       }
     }
   }
 
-  rejoining
+  places
 }
 
 // Whether a piece writes just what the chosen wording has in its place.
@@ -178,6 +209,11 @@ spec fn are_in_place(stretch: Lattice, text: [u8], offsets: [Size?]) -> Bool {
   every at, offset in offsets {
     if offset is some(known) { known == offset_at(stretch, text, at) }
   }
+}
+
+// Whether each position that had an offset still has the same one.
+spec fn adds_to(before: [Size?], after: [Size?]) -> Bool {
+  after.size == before.size and every at, offset in before { offset is none or after[at] == offset }
 }
 
 spec fn has_both_ends(offsets: [Size?], piece: Piece) -> Bool {
