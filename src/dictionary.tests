@@ -16,6 +16,11 @@ test "reads what a spreadsheet saves" {
   expect words.entries.get("内存") == Entry { replacement: "記憶體", cost: 3_000_000, line: 3 }
 }
 
+test "other columns may share a name, and a heading may have a full-width space beside it" {
+  header = each("word,replacement,cost,note,note", "word\u{3000},replacement,cost,note,source")
+  expect parse("{header}\n内存,記憶體,3,a,b").entries.get("内存")?.replacement == "記憶體"
+}
+
 test "a character with a variation selector counts once" {
   expect parse_rows("葛\u{e0100}𠮷,,1").word_lengths == [2]
 }
