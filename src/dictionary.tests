@@ -1,3 +1,5 @@
+import random
+
 fn parse_rows(rows: Str) -> Dictionary { parse("word,replacement,cost\n{rows}") }
 
 test "reads words, replacements and costs" {
@@ -42,10 +44,37 @@ test "every row is read as it was written, and nothing else is" (rows: List<Row>
   expect entries.map((_, entry) => entry.cost) == rows.map(row => i128(row.cost.units))
 }
 
+test "the columns are found in any order, among any others" (seed: u64, others: List<Text>) {
+  var rng = random.new(seed)
+  var cells: List<(Text, Text)> = [("word", "内存"), ("Replacement", "記憶體"), ("COST", "3")]
+  for other in others {
+    for _ in 0..=rng.below(2) { cells.push(("{other}?", other)) }
+  }
+
+  rng.shuffle(edit cells)
+  space = each("", " ", "\u{3000}", "\u{a0}")
+  header = cells.map(((heading, _)) => quoted("{space}{heading}{space}")).join(",")
+  row = cells.map(((_, value)) => quoted(value)).join(",")
+  entries = parse("{header}\n{row}").entries
+  expect entries.map((word, entry) => (word, entry.replacement, entry.cost))
+    == [("内存", "記憶體", cost.of(3))]
+}
+
+test "a column that's needed can't be given twice" {
+  expect parse("word,replacement,cost,{each("word", "Replacement", " cost")}") fails Invalid {
+    line: 1,
+    problem: :not_csv(:duplicate_column),
+  }
+}
+
 test "a mistake is reported with its line" {
   expect parse(each("", "内存,記憶體,1")) fails Invalid { line: 1, problem: :no_header }
   expect parse_rows(" ,a,1") fails Invalid { line: 2, problem: :empty_word }
-  expect parse_rows("a,b") fails Invalid { line: 2, problem: :not_csv(:wrong_cell_count) }
+  expect parse_rows(each("a,b", "a,b,1,5")) fails Invalid {
+    line: 2,
+    problem: :not_csv(:wrong_cell_count),
+  }
+
   expect parse_rows("a,b,1\nc,d,1\na,e,2") fails Invalid { line: 4, problem: :repeated_word(2) }
 }
 
