@@ -34,9 +34,7 @@ pub fn Problem.message(self) -> Text {
   }
 }
 
-const columns: List<Text> = ["word", "replacement", "cost"]
-
-// Reads CSV that has those columns, in any order and among any others.
+// Reads CSV that has the columns word, replacement and cost, in any order and among any others.
 pub fn parse(text: Str) -> Dictionary {
   entries = read_entries(text) catch csv.ParseError(error) {
     fail Invalid { line: error.line, problem: :not_csv(error.kind) }
@@ -47,23 +45,27 @@ pub fn parse(text: Str) -> Dictionary {
 }
 
 fn read_entries(text: Str) -> Map<Text, Entry> {
-  var rows = csv.named_reader(text, ',')
-  rows.rename_columns(name => name.trim().lower_ascii())
-  if not columns.all(column => rows.names.has(column)) {
-    fail Invalid { line: rows.line, problem: :no_header }
-  }
+  // A csv.named_reader would refuse two columns with one name, even if neither is needed.
+  var rows = csv.reader(text, ',')
+  if not rows.next() { fail Invalid { line: rows.line, problem: :no_header } }
+  column_count = rows.row.size
+  word_column = find_column(rows, "word")
+  replacement_column = find_column(rows, "replacement")
+  cost_column = find_column(rows, "cost")
 
   var entries = Map<Text, Entry>()
   while rows.next() {
     line = rows.line
-    word = cell(rows, "word")
+    if rows.row.size != column_count { fail Invalid { line, problem: :not_csv(:wrong_cell_count) } }
+    word = cell(rows, word_column)
     if word.is_empty() { fail Invalid { line, problem: :empty_word } }
     if entries.get(word) is some(first) {
       fail Invalid { line, problem: :repeated_word(first.line) }
     }
 
-    written = cost.Written.read(cell(rows, "cost")) else fail Invalid { line, problem: :bad_cost }
-    given = cell(rows, "replacement")
+    written = cost.Written.read(cell(rows, cost_column))
+      else fail Invalid { line, problem: :bad_cost }
+    given = cell(rows, replacement_column)
     replacement = if given.is_empty() { word } else { given }
     entries[word] = Entry { replacement, cost: cost.of(written), line }
   }
@@ -71,9 +73,16 @@ fn read_entries(text: Str) -> Map<Text, Entry> {
   entries
 }
 
-fn cell(rows: csv.Reader, column: Str) -> Text {
-  unicode.trim(rows.get(column) else panic("the header has every column"))
+fn find_column(header: csv.Reader, name: Str) -> Size {
+  names = List.filled_by(header.row.size, column => cell(header, column).lower_ascii())
+  if names.count(other => other == name) > 1 {
+    fail Invalid { line: header.line, problem: :not_csv(:duplicate_column) }
+  }
+
+  names.find(name) else fail Invalid { line: header.line, problem: :no_header }
 }
+
+fn cell(rows: csv.Reader, column: Size) -> Text { unicode.trim(rows.row[column]) }
 
 // What a character that passes through costs, unless the user says: more than any word does.
 pub fn Dictionary.default_unknown_cost(self) -> Cost {
