@@ -44,6 +44,13 @@ test "with no words, every character of a sentence comes through" with scenarios
   })
 }
 
+test "--text says which characters came through unconverted" with scenarios {
+  with_tool(() => {
+    expect run_command("--text words", input: "这台电脑的软件。")
+      == CommandResult { stdout: "這台电脑的軟體。\n  not in the dictionary: [台电脑] [。]\n" }
+  })
+}
+
 test "--text ends a list of wordings with … only if it left some out" with scenarios {
   with_tool(() => {
     write_file("pairs", "word,replacement,cost\na,,1\naa,X,3\nb,,1\nbbb,Y,4\n")
