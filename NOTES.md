@@ -10,8 +10,9 @@
   the text, so a word that's listed twice is refused.
 - **What does a missing character cost?** Dictionaries have their own scales, so it costs 1 more
   than the dearest word (1 if there are no words), unless `--unknown-cost` says otherwise.
-- **Must plain text mark a missing character too?** Only its card is marked. `--text`, and the
-  converted sentence above the cards, show it unchanged and unmarked, so that they can be copied.
+- **How should plain text mark a missing character?** The converted sentence has no marks, so that
+  it can be copied. The picture marks the character's card, and `--text` lists the chosen division's
+  missing characters on a line below. Those in the other wordings are marked only on their cards.
 
 ## Rules that must always hold
 1. Every path that I can follow in the picture covers each character of my sentence exactly once,

@@ -11,10 +11,12 @@ stake.
     tmp/main example/dictionary.csv example/sentences.txt -o tmp/lattice.svg
     echo 病人体内存在病毒。 | tmp/main example/dictionary.csv --text
 
-The last line prints the conversion, and each other wording with its extra cost:
+The last line prints the conversion, the cheapest other wordings with their extra costs, and the
+characters that passed through:
 
     病人體內存在病毒。
       体内存在: 體內存在 | 體記憶體在 (+4.5)
+      not in the dictionary: [。]
 
 Sentences go one to a line, in a file or on standard input. The dictionary is CSV, and both are
 UTF-8. An empty replacement keeps the word, and other columns are ignored.

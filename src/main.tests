@@ -17,8 +17,9 @@ fn refusal(exit_code: u8, message: Str) -> CommandResult {
 
 test "converts a file, and lists the other wordings" with scenarios {
   with_tool(() => {
-    expect run_command("--text words in")
-      == CommandResult { stdout: "病人體內存在病毒。\n  体内存在: 體內存在 | 體記憶體在 (+4.5)\n" }
+    expect run_command("--text words in") == CommandResult {
+      stdout: "病人體內存在病毒。\n  体内存在: 體內存在 | 體記憶體在 (+4.5)\n  not in the dictionary: [。]\n",
+    }
   })
 }
 
@@ -27,7 +28,10 @@ test "reads standard input, and skips a byte-order mark and blank lines" with sc
     expect run_command(
       each("--text words", "--text words -"),
       input: "\u{feff}软件\r\n\u{3000}\n\n 8G 内存",
-    ) == CommandResult { stdout: "軟體\n 8G 記憶體\n  内存: 記憶體 | 內存 (+6)\n" }
+    )
+      == CommandResult {
+        stdout: "軟體\n 8G 記憶體\n  内存: 記憶體 | 內存 (+6)\n  not in the dictionary: [ 8G ]\n",
+      }
   })
 }
 
@@ -35,7 +39,8 @@ test "with no words, every character of a sentence comes through" with scenarios
   with_tool(() => {
     write_file("empty", "word,replacement,cost\n")
     sentence = "\u{3000} 葛\u{e0100}\t<&>'\"\r𠮷e\u{301} "
-    expect run_command("--text empty", input: sentence) == CommandResult { stdout: "{sentence}\n" }
+    expect run_command("--text empty", input: sentence)
+      == CommandResult { stdout: "{sentence}\n  not in the dictionary: [{sentence}]\n" }
 
     page = viewer.read_svg(run_command("empty --width 200", input: sentence).stdout)
     [[path]] = viewer.paths_in(page) else panic("there's one sentence, with one path")
