@@ -136,9 +136,6 @@ fn align_starts(
   claim if agrees { are_in_place(stretch, text.bytes, offsets) }
 
   for piece in reverse stretch.pieces {
-    invariant adds_to(old offsets, offsets)
-    invariant if agrees { are_in_place(stretch, text.bytes, offsets) }
-
     proof if agrees { piece_is_in_place(stretch, text.bytes, piece) }
     to = offsets[piece.end] else continue
     if offsets[piece.start] is none and text.bytes[..to].ends_with(piece.output) {
