@@ -9,10 +9,17 @@
 - **May a word have two replacements?** The spec opens only the places where *boundaries* change
   the text, so a word that's listed twice is refused.
 - **What does a missing character cost?** Dictionaries have their own scales, so it costs 1 more
-  than the dearest word (1 if there are no words), unless `--unknown-cost` says otherwise.
+  than the dearest word (1 if there are no words), unless `--unknown-cost` says otherwise. If every
+  cost is well below zero, two missing characters can then beat a word: with 工, 程序, 号, 工程 and
+  序号 all at -5, 程序 in 工程序号 is left unconverted. The default could be kept above zero instead.
 - **How should plain text mark a missing character?** The converted sentence has no marks, so that
   it can be copied. The picture marks the character's card, and `--text` lists the chosen division's
   missing characters on a line below. Those in the other wordings are marked only on their cards.
+- **May an entry be a space, or delete a word?** Cells are trimmed even inside quotes, and an empty
+  replacement keeps the word, so neither can be written. Quoted spaces could be kept instead.
+- **Should a stray line break or an empty row in the dictionary be tolerated?** A line break inside
+  a replacement is kept, and splits that sentence's line in `--text`. A row of only commas or spaces
+  is refused, with its line number. The first could be refused, and the second skipped.
 
 ## Rules that must always hold
 1. Every path that I can follow in the picture covers each character of my sentence exactly once,
@@ -32,8 +39,8 @@
 - Of divisions that tie, the one with the longer word where they first differ is chosen.
 - A character is what a reader sees as one, with any accent or variation selector. Words match
   exactly, with no normalization.
-- Punctuation, spaces and Latin letters are characters like any other, so they're marked unless the
-  dictionary lists them.
+- Punctuation, spaces and Latin letters are characters like any other, so they're marked unless a
+  word covers them. A space can only be inside a word.
 - Blank lines are skipped, and sentences are numbered without them. Spaces around a dictionary cell
   are dropped.
 - A cost may be negative, and has at most six decimal places. One with more is refused.
@@ -45,6 +52,8 @@
   through wording that repeats itself more than 16 times.
 - If either of two words could be blamed for a change, the orange one is the one whose replacement
   has another length than it does, or failing that the later one.
+- A link to an outer lane passes behind the cards in between, so in a tangled stretch it can be
+  hidden for several lanes. It comes out in the same column.
 - A row never breaks inside a stretch. The picture grows past `--width` to hold one.
 - A control character that XML forbids is drawn as U+FFFD. `--text` leaves it as it is.
 - `-o` is refused if it's the same file as DICTIONARY or SENTENCES, even one that's given as

@@ -41,7 +41,8 @@ Open it in a browser that has a Chinese font. Each card is a word, with its sour
 
 - **The blue line** is the cheapest division. Blue text was replaced.
 - **A panel** is an open stretch. Detours that change the wording run above the line, with the words
-  responsible in orange, and harmless ones run below it. Each card has its cost under it.
+  responsible in orange, and harmless ones run below it (NOTES.md has two rare exceptions). Each
+  card has its cost under it.
 - **A stack marked ×3** is a collapsed stretch, whose three divisions give the same wording.
 - **Yellow with a dotted underline** is a character that's missing from the dictionary.
 
@@ -76,9 +77,10 @@ page. They cover every run that finishes, but don't rule out a crash.
   1,500 small samples. They follow its lines across rows and sentences at four page widths, look for
   the mark on each missing character (on detours too), and check its costs and counts. They also
   check that no row, panel, card or text covers another or runs off the page.
-- Which division wins a tie, which side a detour goes on, the other wordings that are listed, and
-  the count of a stretch's divisions.
+- Which division wins a tie, which side a detour goes on, which words are orange, the other wordings
+  that are listed, and the count of a stretch's divisions.
 - Reading the dictionary and the sentences, the options, `--text`, and saving.
 
 The width of text is estimated, by both the program and the tests, since your browser picks the
-fonts. An unusually wide glyph can still run over its card or the page's edge.
+fonts. An unusually wide glyph, such as Ⅷ, 〰 or an Indic conjunct in some fonts, can still run over
+its card or the page's edge.
