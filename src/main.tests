@@ -73,6 +73,34 @@ test "--unknown-cost can change the choice" with scenarios {
   })
 }
 
+test "a listed word is converted although every cost is negative" with scenarios {
+  with_tool(() => {
+    write_file(
+      "below",
+      "word,replacement,cost\n工,,-5\n程序,程式,-5\n号,號,-5\n工程,,-5\n序号,序號,-5\n",
+    )
+    expect run_command("below --text", input: "工程序号\n")
+      == CommandResult { stdout: "工程式號\n  工程序号: 工程式號 | 工程序號 (+5)\n" }
+
+    // A cost that's given is used as it is, even if it leaves the word out.
+    expect run_command("below --text --unknown-cost=-4", input: "工程序号\n") == CommandResult {
+      stdout: "工程序號\n  工程序号: 工程序號 | 工程式號 (+3)\n  not in the dictionary: [程序]\n",
+    }
+  })
+}
+
+test "by default, a missing character costs at least 1" with scenarios {
+  with_tool(() => {
+    write_file("halves", "word,replacement,cost\n占用,佔用,-0.5\n用,,-0.5\n")
+    expect run_command("halves --text", input: "占用。\n") == CommandResult {
+      stdout: "佔用。\n  占用: 佔用 | 占用 (+1)\n  not in the dictionary: [。]\n",
+    }
+
+    expect run_command("halves --text --unknown-cost=0", input: "占用\n")
+      == CommandResult { stdout: "佔用\n  占用: 佔用 | 占用 (tie)\n" }
+  })
+}
+
 test "draws a picture, which grows if a stretch doesn't fit" with scenarios {
   with_tool(() => {
     expect run_command("words in").stdout.contains("viewBox=\"0 0 1200 ")
