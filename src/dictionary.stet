@@ -86,5 +86,8 @@ fn cell(rows: csv.Reader, column: Size) -> Text { unicode.trim(rows.row[column])
 
 // What a character that passes through costs, unless the user says: more than any word does.
 pub fn Dictionary.default_unknown_cost(self) -> Cost {
+  claim result >= cost.one and every _, entry in @entries { result >= entry.cost + cost.one }
+  claim result == cost.one or any _, entry in @entries { result == entry.cost + cost.one }
+
   (@entries.map((_, entry) => entry.cost).max() else 0) + cost.one
 }

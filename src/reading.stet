@@ -1,6 +1,9 @@
 // What's decided about a sentence: how each stretch is converted, and whether it's opened.
+part proofs/reading
+
 import ./cheapest { total_cost }
 import ./cost { Cost }
+import ./dictionary { Dictionary }
 import ./joining
 import ./lattice { Lattice, Piece }
 import ./wording { Alignment, spelled_by }
