@@ -8,10 +8,6 @@
   内存 and 存在, the sentence 内存在 reads as both 内存|在 and 内|存在.
 - **May a word have two replacements?** The spec opens only the places where *boundaries* change
   the text, so a word that's listed twice is refused.
-- **What does a missing character cost?** Dictionaries have their own scales, so it costs 1 more
-  than the dearest word (1 if there are no words), unless `--unknown-cost` says otherwise. If every
-  cost is well below zero, two missing characters can then beat a word: with 工, 程序, 号, 工程 and
-  序号 all at -5, 程序 in 工程序号 is left unconverted. The default could be kept above zero instead.
 - **How should plain text mark a missing character?** The converted sentence has no marks, so that
   it can be copied. The picture marks the character's card, and `--text` lists the chosen division's
   missing characters on a line below. Those in the other wordings are marked only on their cards.
@@ -32,6 +28,8 @@
 6. No word in the picture hides another. Nor does a row, a panel or a sentence, and none runs off
    the page.
 7. The words that are found are just my dictionary's, with their replacements and costs.
+8. At the default cost, the chosen division never passes a whole listed word through as missing
+   characters, whatever my costs are.
 
 ## Other rules
 - A stretch runs between two neighboring boundaries that no word crosses. It opens however dear its

@@ -30,7 +30,7 @@ UTF-8. An empty replacement keeps the word, and other columns are ignored.
 | `-o FILE` | Save the result instead of printing it. |
 | `--text` | Write text instead of SVG. |
 | `--width N` | Wrap rows at N pixels. The default is 1200. |
-| `--unknown-cost COST` | What a missing character costs. The default is the dearest word's cost + 1. |
+| `--unknown-cost COST` | What a missing character costs, even 0 or less. The default is the dearest word's cost + 1, and at least 1. |
 
 It exits with 1 for a mistake in the dictionary, 2 for a wrong option or unreadable input, and 3 if
 the result can't be written.
@@ -63,6 +63,8 @@ page. They cover every run that finishes, but don't rule out a crash.
 - *The choice.* Every sentence has a complete division. The chosen one covers each character once
   and in order, and no division of the whole sentence is cheaper. The converted text and the total
   cost are that division's.
+- *Listed words.* At the default cost of a missing character, the chosen division never passes the
+  whole of a word that's found through as missing characters, whatever the dictionary's costs are.
 - *Opening.* A stretch is open exactly when two of its divisions give different wording.
 - *A stretch's layout.* Every path through its cards is a division, and none comes to a dead end.
   The middle line is the chosen division, and an open stretch has a path for every other. No two

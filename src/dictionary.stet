@@ -85,9 +85,11 @@ fn find_column(header: csv.Reader, name: Str) -> Size {
 fn cell(rows: csv.Reader, column: Size) -> Text { unicode.trim(rows.row[column]) }
 
 // What a character that passes through costs, unless the user says: more than any word does.
+// It's kept above zero, or else a run of such characters could cost less than the word they spell.
 pub fn Dictionary.default_unknown_cost(self) -> Cost {
   claim result >= cost.one and every _, entry in @entries { result >= entry.cost + cost.one }
   claim result == cost.one or any _, entry in @entries { result == entry.cost + cost.one }
 
-  (@entries.map((_, entry) => entry.cost).max() else 0) + cost.one
+  dearest = @entries.map((_, entry) => entry.cost).max() else 0
+  max(dearest + cost.one, cost.one)
 }

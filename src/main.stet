@@ -18,10 +18,11 @@ import ./report
 data Options {
   dictionary: cli.File,
   sentences: cli.FileOrDash?,
-  out: cli.File?,               // save the result here instead of printing it
-  text: Bool,                   // write the conversion as text instead of SVG
-  width: Width = 1200,          // wrap rows at N pixels
-  unknown_cost: cost.Written?,  // cost of a missing character (default: the dearest word's + 1)
+  out: cli.File?,       // save the result here instead of printing it
+  text: Bool,           // write the conversion as text instead of SVG
+  width: Width = 1200,  // wrap rows at N pixels
+  // cost of a missing character (default: the dearest word's + 1, and at least 1)
+  unknown_cost: cost.Written?,
 }
 
 type Width = Int where it >= 1

@@ -142,3 +142,9 @@ test "each mistake has a message and an exit code" with scenarios {
     expect run_command("words in -o no/folder").exit_code == 3
   })
 }
+
+test "the help gives the default cost of a missing character" with scenarios {
+  with_tool(() => {
+    expect run_command("--help").stdout.contains("the dearest word's + 1, and at least 1")
+  })
+}
