@@ -101,6 +101,29 @@ test "by default, a missing character costs at least 1" with scenarios {
   })
 }
 
+test "empty rows and section titles are skipped" with scenarios {
+  with_tool(() => {
+    write_file(
+      "sheet",
+      each(
+        "word,replacement,cost\n软件,軟體,3\n,,\n内存,記憶體,3\n",
+        ",,,\nword,replacement,cost,note\n,,,computing\n软件,軟體,3,\n,,,\n \u{3000}\n,\n内存,記憶體,3,\n,,,\n",
+      ),
+    )
+
+    expect run_command("sheet --text", input: "软件内存\n")
+      == CommandResult { stdout: "軟體記憶體\n" }
+  })
+}
+
+test "a row that only lacks its word is refused, and skipped rows count as lines" with scenarios {
+  with_tool(() => {
+    write_file("sheet", "word,replacement,cost\n软件,軟體,3\n,,\n{each(",記憶體,", ",,3")}\n")
+    expect run_command("sheet --text", input: "软件\n")
+      == refusal(1, "sheet: line 4: the word is empty")
+  })
+}
+
 test "draws a picture, which grows if a stretch doesn't fit" with scenarios {
   with_tool(() => {
     expect run_command("words in").stdout.contains("viewBox=\"0 0 1200 ")
