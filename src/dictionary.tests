@@ -60,6 +60,63 @@ test "the columns are found in any order, among any others" (seed: u64, others: 
     == [("内存", "記憶體", cost.of(3))]
 }
 
+const blank_cells: List<Text> = ["", " ", "\t", "\u{3000}\u{a0}", "\"\"", "\" \n\""]
+
+fn blank_cell(edit rng: random.Rng) -> Text { blank_cells[rng.below(blank_cells.size)] }
+
+// Up to two rows that should be skipped. Only one that's below the header may have a title.
+fn empty_rows(edit rng: random.Rng, columns: [Text], is_below_header: Bool) -> Text {
+  var text = ""
+  for _ in 0..rng.below(3) {
+    cells = if is_below_header and rng.below(2) == 0 {
+      columns.map(name => if name == "note" { "a title" } else { blank_cell(edit rng) })
+    } else {
+      List.filled_by(1 + rng.below(7), _ => blank_cell(edit rng))
+    }
+
+    text.add(cells.join(",") + if rng.below(2) == 0 { "\n" } else { "\r\n" })
+  }
+
+  text
+}
+
+test "empty rows change nothing but the line numbers, wherever they are" (seed: u64) {
+  var rng = random.new(seed)
+  var columns: List<Text> = ["word", "replacement", "cost"]
+  columns.grow_by(rng.below(3), "note")
+  rng.shuffle(edit columns)
+
+  var text = each("", "\u{feff}") + empty_rows(edit rng, columns, is_below_header: false)
+  text.add("{columns.join(",")}\n{empty_rows(edit rng, columns, is_below_header: true)}")
+  var expected = Map<Text, Entry>()
+  for at in 0..rng.below(5) {
+    line = text.count("\n") + 1
+    expected["word{at}"] = Entry { replacement: "replacement{at}", cost: at * cost.one, line }
+    row = columns.map(name => if name == "cost" { "{at}" } else { "{name}{at}" }).join(",")
+    text.add("{row}\n{empty_rows(edit rng, columns, is_below_header: true)}")
+  }
+
+  expect parse(text).entries == expected
+}
+
+expect parse(",,\n \n,,\n") fails Invalid { line: 1, problem: :no_header }
+
+test "no other row is skipped" {
+  header = "note,word,replacement,cost\n"
+  expect parse(header + each(",,記憶體,", "title, ,,3")) fails Invalid {
+    line: 2,
+    problem: :empty_word,
+  }
+
+  expect parse(header + ",内存,,") fails Invalid { line: 2, problem: :bad_cost }
+  expect parse(header + each("title", "title,,", "title,,,,", ",,,,title")) fails Invalid {
+    line: 2,
+    problem: :not_csv(:wrong_cell_count),
+  }
+
+  expect parse(",,,\ntitle,,,\n{header}") fails Invalid { line: 2, problem: :no_header }
+}
+
 test "a column that's needed can't be given twice" {
   expect parse("word,replacement,cost,{each("word", "Replacement", " cost")}") fails Invalid {
     line: 1,
