@@ -19,7 +19,8 @@ characters that passed through:
       not in the dictionary: [。]
 
 Sentences go one to a line, in a file or on standard input. The dictionary is CSV, and both are
-UTF-8. An empty replacement keeps the word, and other columns are ignored.
+UTF-8. An empty replacement keeps the word, and other columns are ignored. Empty rows are skipped,
+and so is a row below the header that only has text in those other columns, such as a section title.
 
     word,replacement,cost
     内存,記憶體,3

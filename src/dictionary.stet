@@ -47,30 +47,42 @@ pub fn parse(text: Str) -> Dictionary {
 fn read_entries(text: Str) -> Map<Text, Entry> {
   // A csv.named_reader would refuse two columns with one name, even if neither is needed.
   var rows = csv.reader(text, ',')
-  if not rows.next() { fail Invalid { line: rows.line, problem: :no_header } }
+  if not next_filled_row(edit rows) { fail Invalid { line: 1, problem: :no_header } }
   column_count = rows.row.size
   word_column = find_column(rows, "word")
   replacement_column = find_column(rows, "replacement")
   cost_column = find_column(rows, "cost")
 
   var entries = Map<Text, Entry>()
-  while rows.next() {
+  while next_filled_row(edit rows) {
     line = rows.line
     if rows.row.size != column_count { fail Invalid { line, problem: :not_csv(:wrong_cell_count) } }
     word = cell(rows, word_column)
+    given = cell(rows, replacement_column)
+    cost_text = cell(rows, cost_column)
+
+    // Such a row only has text in the columns that are ignored, as a section's title does.
+    if word.is_empty() and given.is_empty() and cost_text.is_empty() { continue }
     if word.is_empty() { fail Invalid { line, problem: :empty_word } }
     if entries.get(word) is some(first) {
       fail Invalid { line, problem: :repeated_word(first.line) }
     }
 
-    written = cost.Written.read(cell(rows, cost_column))
-      else fail Invalid { line, problem: :bad_cost }
-    given = cell(rows, replacement_column)
+    written = cost.Written.read(cost_text) else fail Invalid { line, problem: :bad_cost }
     replacement = if given.is_empty() { word } else { given }
     entries[word] = Entry { replacement, cost: cost.of(written), line }
   }
 
   entries
+}
+
+// Moves to the next row that holds more than spaces, or returns false if there's none.
+fn next_filled_row(edit rows: csv.Reader) -> Bool {
+  while rows.next() {
+    if rows.row.any(text => not unicode.trim(text).is_empty()) { return true }
+  }
+
+  false
 }
 
 fn find_column(header: csv.Reader, name: Str) -> Size {
