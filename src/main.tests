@@ -124,6 +124,26 @@ test "a row that only lacks its word is refused, and skipped rows count as lines
   })
 }
 
+test "a line break inside a word or a replacement is refused, with no result" with scenarios {
+  with_tool(() => {
+    (rows, line) = each(("内存,記憶體,3\n软件,\"軟\n體\",3\n", 3), ("\"软\r件\",軟體,3\n", 2))
+    write_file("broken", "word,replacement,cost\n{rows}")
+    expect run_command("broken {each("--text", "-o saved")}", input: "软件\n")
+      == refusal(1, "broken: line {line}: the word or its replacement has a line break in it")
+    expect read_file("saved") is none
+  })
+}
+
+test "a line break may end a cell, or be anywhere in another column" with scenarios {
+  with_tool(() => {
+    write_file(
+      "sheet",
+      "word,replacement,cost,note\n软件,\"軟體\n\",3,\"software,\nnot hardware\"\n",
+    )
+    expect run_command("sheet --text", input: "软件\n") == CommandResult { stdout: "軟體\n" }
+  })
+}
+
 test "draws a picture, which grows if a stretch doesn't fit" with scenarios {
   with_tool(() => {
     expect run_command("words in").stdout.contains("viewBox=\"0 0 1200 ")
