@@ -10,10 +10,16 @@ pub type Dictionary {
   // The lengths that its words have, in characters, from the shortest to the longest.
   pub readonly word_lengths: List<Int>,
 }
+  // No entry can put a line break into a converted sentence.
+  claim every word, entry in @entries { is_one_line(word) and is_one_line(entry.replacement) }
   claim every word, _ in @entries { @word_lengths.has(unicode.grapheme_count(word)) }
   claim every j in 0..@word_lengths.size {
     every i in 0..j { @word_lengths[i] <= @word_lengths[j] }
   }
+
+spec fn is_one_line(text: Str) -> Bool {
+  every byte in text.bytes { byte != '\n' and byte != '\r' }
+}
 
 pub data Invalid { line: Int, problem: Problem }
 
@@ -21,6 +27,7 @@ pub type Problem =
   | not_csv(csv.ErrorKind)
   | no_header
   | empty_word
+  | line_break
   | bad_cost
   | repeated_word(first_line: Int)
 
@@ -29,6 +36,7 @@ pub fn Problem.message(self) -> Text {
     :not_csv(kind) => "{kind.message()}"
     :no_header => "the first row has to name the columns word, replacement and cost"
     :empty_word => "the word is empty"
+    :line_break => "the word or its replacement has a line break in it"
     :bad_cost => "the cost has to be a number within ±9 trillion, with at most 6 decimal places"
     :repeated_word(first_line) => "this word is already on line {first_line}"
   }

@@ -31,17 +31,38 @@ data Row { word: Text, replacement: Text, cost: cost.Written }
 
 fn quoted(cell: Str) -> Text { "\"{cell.replace("\"", "\"\"")}\"" }
 
-test "every row is read as it was written, and nothing else is" (rows: List<Row>) {
-  // These ends keep the words different, and leave no spaces to drop.
-  cells = List.filled_by(rows.size, at => ("{at}:{rows[at].word}.", "<{rows[at].replacement}>"))
-  var text = ""
-  for at, (word, replacement) in cells {
-    text.add("{quoted(word)},{quoted(replacement)},{rows[at].cost}\n")
+test "every row without a line break is read as it was written, and no other is" (rows: List<Row>) {
+  var text = "", expected = List<(Text, Text, i128)>()
+  for at, row in rows {
+    // These ends keep the words different, and leave no spaces to drop.
+    (word, replacement) = ("{at}:{row.word}.", "<{row.replacement}>")
+    written = "{quoted(word)},{quoted(replacement)},{row.cost}\n"
+    if (word + replacement).bytes.any(byte => byte is '\n' | '\r') {
+      expect parse_rows(text + written) fails Invalid { problem: :line_break, .. }
+    } else {
+      text.add(written)
+      expected.push((word, replacement, i128(row.cost.units)))
+    }
   }
 
   entries = parse_rows(text).entries
-  expect entries.map((word, entry) => (word, entry.replacement)) == cells
-  expect entries.map((_, entry) => entry.cost) == rows.map(row => i128(row.cost.units))
+  expect entries.map((word, entry) => (word, entry.replacement, entry.cost)) == expected
+}
+
+test "a line break is refused just if it's inside a word or a replacement, at its row's first line" {
+  line_break = each("\n", "\r", "\r\n", " \n\u{3000}")
+  (before, after) = each(("", "ab"), ("a", "b"), ("ab", ""))
+  column = each("note", "word", "replacement")
+  cells = ["note", "word", "replacement"].map(name => {
+    quoted(if name == column { "{before}{line_break}{after}" } else { "ab" })
+  })
+
+  text = "note,word,replacement,cost\n\"two\nlines\",c,,1\n{cells.join(",")},1\n"
+  if before == "a" and column != "note" {
+    expect parse(text) fails Invalid { line: 4, problem: :line_break }
+  } else {
+    expect parse(text).entries.get("ab") == Entry { replacement: "ab", cost: cost.one, line: 4 }
+  }
 }
 
 test "the columns are found in any order, among any others" (seed: u64, others: List<Text>) {
