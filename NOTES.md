@@ -13,8 +13,6 @@
   missing characters on a line below. Those in the other wordings are marked only on their cards.
 - **May an entry be a space, or delete a word?** Cells are trimmed even inside quotes, and an empty
   replacement keeps the word, so neither can be written. Quoted spaces could be kept instead.
-- **Should a stray line break in the dictionary be tolerated?** A line break inside a replacement
-  is kept, and splits that sentence's line in `--text`. It could be refused.
 
 ## Rules that must always hold
 1. Every path that I can follow in the picture covers each character of my sentence exactly once,
@@ -30,6 +28,7 @@
 8. At the default cost, the chosen division never passes a whole listed word through as missing
    characters, whatever my costs are.
 9. Adding empty rows anywhere in a good dictionary changes nothing in the result.
+10. No dictionary entry can put a line feed or a carriage return into a converted sentence.
 
 ## Other rules
 - A stretch runs between two neighboring boundaries that no word crosses. It opens however dear its
@@ -45,7 +44,10 @@
   however many it has. The header is the first row that isn't, so a title above it is refused.
 - Below the header, a row with no word, replacement or cost is skipped if it has as many cells as
   the header. One that has a replacement or a cost but no word is refused.
-- Skipped rows count in the line numbers of messages.
+- A line break is a line feed or a carriage return. One at either end of a cell is dropped like a
+  space, and other columns may hold them anywhere.
+- A row that's refused for a line break is named by the line where it starts. Skipped rows count in
+  the line numbers of all messages.
 - A cost may be negative, and has at most six decimal places. One with more is refused.
 - An open stretch lists its three cheapest other wordings, and then … if it has more. A collapsed
   one counts its divisions up to 9999.

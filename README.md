@@ -21,6 +21,7 @@ characters that passed through:
 Sentences go one to a line, in a file or on standard input. The dictionary is CSV, and both are
 UTF-8. An empty replacement keeps the word, and other columns are ignored. Empty rows are skipped,
 and so is a row below the header that only has text in those other columns, such as a section title.
+A word or a replacement with a line break inside it is refused.
 
     word,replacement,cost
     内存,記憶體,3
@@ -49,11 +50,14 @@ Open it in a browser that has a Chinese font. Each card is a word, with its sour
 
 ## What's proved and what's tested
 
-The proofs start from a sentence and a dictionary that have been read, and stop at positions on the
-page. They cover every run that finishes, but don't rule out a crash.
+Apart from the one on line breaks, the proofs start from a sentence and a dictionary that have been
+read. They stop at positions on the page, and cover every run that finishes, but don't rule out a
+crash.
 
 **Proved**
 
+- *Line breaks.* No word or replacement of a dictionary that's accepted holds a line feed or a
+  carriage return. Which dictionaries are accepted is only tested.
 - *Words.* Each word that's found is in the dictionary, with its replacement and its cost. None is
   overlooked, provided that a word has as many characters alone as it has in the sentence. That
   proviso is only tested, on flags, joined emoji and other hard cases.
@@ -82,7 +86,7 @@ page. They cover every run that finishes, but don't rule out a crash.
   check that no row, panel, card or text covers another or runs off the page.
 - Which division wins a tie, which side a detour goes on, which words are orange, the other wordings
   that are listed, and the count of a stretch's divisions.
-- Reading the dictionary and the sentences, the options, `--text`, and saving.
+- Reading the dictionary (its empty rows too) and the sentences, the options, `--text`, and saving.
 
 The width of text is estimated, by both the program and the tests, since your browser picks the
 fonts. An unusually wide glyph, such as Ⅷ, 〰 or an Indic conjunct in some fonts, can still run over

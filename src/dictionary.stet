@@ -53,6 +53,10 @@ pub fn parse(text: Str) -> Dictionary {
 }
 
 fn read_entries(text: Str) -> Map<Text, Entry> {
+  claim if succeeds {
+    every word, entry in result { is_one_line(word) and is_one_line(entry.replacement) }
+  }
+
   // A csv.named_reader would refuse two columns with one name, even if neither is needed.
   var rows = csv.reader(text, ',')
   if not next_filled_row(edit rows) { fail Invalid { line: 1, problem: :no_header } }
@@ -71,6 +75,7 @@ fn read_entries(text: Str) -> Map<Text, Entry> {
 
     // Such a row only has text in the columns that are ignored, as a section's title does.
     if word.is_empty() and given.is_empty() and cost_text.is_empty() { continue }
+    if has_line_break(word) or has_line_break(given) { fail Invalid { line, problem: :line_break } }
     if word.is_empty() { fail Invalid { line, problem: :empty_word } }
     if entries.get(word) is some(first) {
       fail Invalid { line, problem: :repeated_word(first.line) }
@@ -103,6 +108,8 @@ fn find_column(header: csv.Reader, name: Str) -> Size {
 }
 
 fn cell(rows: csv.Reader, column: Size) -> Text { unicode.trim(rows.row[column]) }
+
+fn has_line_break(text: Str) -> Bool { text.has('\n') or text.has('\r') }
 
 // What a character that passes through costs, unless the user says: more than any word does.
 // It's kept above zero, or else a run of such characters could cost less than the word they spell.
