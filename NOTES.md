@@ -1,18 +1,7 @@
 # Notes
 
 ## Open questions about the spec
-- **When is a character "missing from the dictionary"?** If the dictionary has 软件 but neither
-  软 nor 件, then 软|件 could count as a division, and every converted word would open. So a
-  character passes through only where words strand it: in a gap that runs from the end of a word
-  (or the sentence's start) to the start of a word (or its end) and holds no whole word. With just
-  内存 and 存在, the sentence 内存在 reads as both 内存|在 and 内|存在.
-- **May a word have two replacements?** The spec opens only the places where *boundaries* change
-  the text, so a word that's listed twice is refused.
-- **How should plain text mark a missing character?** The converted sentence has no marks, so that
-  it can be copied. The picture marks the character's card, and `--text` lists the chosen division's
-  missing characters on a line below. Those in the other wordings are marked only on their cards.
-- **May an entry be a space, or delete a word?** Cells are trimmed even inside quotes, and an empty
-  replacement keeps the word, so neither can be written. Quoted spaces could be kept instead.
+None.
 
 ## Rules that must always hold
 1. Every path that I can follow in the picture covers each character of my sentence exactly once,
@@ -31,6 +20,15 @@
 10. No dictionary entry can put a line feed or a carriage return into a converted sentence.
 
 ## Other rules
+- A character passes through only where words strand it: in a gap that runs from the end of a word
+  (or the sentence's start) to the start of a word (or its end) and holds no whole word. So with
+  just 软件, 软|件 isn't a division, but with just 内存 and 存在, the sentence 内存在 reads as both
+  内存|在 and 内|存在.
+- A word has one replacement, and one that's listed twice is refused.
+- The converted line has no marks, so that it can be copied. `--text` lists the chosen division's
+  missing characters below it, and those of other wordings are marked only on their cards.
+- A space can't be an entry, and an entry can't delete a word, since cells are trimmed even inside
+  quotes and an empty replacement keeps the word.
 - A stretch runs between two neighboring boundaries that no word crosses. It opens however dear its
   other wording is.
 - Of divisions that tie, the one with the longer word where they first differ is chosen.
