@@ -70,6 +70,7 @@ crash.
   cost are that division's.
 - *Listed words.* At the default cost of a missing character, the chosen division never passes the
   whole of a word that's found through as missing characters, whatever the dictionary's costs are.
+  That the command uses this cost when `--unknown-cost` is left out is only tested.
 - *Opening.* A stretch is open exactly when two of its divisions give different wording.
 - *A stretch's layout.* Every path through its cards is a division, and none comes to a dead end.
   The middle line is the chosen division, and an open stretch has a path for every other. No two
