@@ -9,15 +9,20 @@ None.
 2. A stretch is collapsed only if all of its divisions give the same wording.
 3. A stretch is opened only if two of its divisions give different wording, and then every one of
    its divisions is a path in the picture.
-4. No division is cheaper than the one that's chosen.
+4. In a stretch that I haven't decided, no division is cheaper than the one that's chosen.
 5. A character that my dictionary lacks comes through unchanged, and is marked, on a detour too.
 6. No word in the picture hides another. Nor does a row, a panel or a sentence, and none runs off
    the page.
 7. The words that are found are just my dictionary's, with their replacements and costs.
-8. At the default cost, the chosen division never passes a whole listed word through as missing
+8. At the default cost, an undecided stretch never passes a whole listed word through as missing
    characters, whatever my costs are.
 9. Adding empty rows anywhere in a good dictionary changes nothing in the result.
 10. No dictionary entry can put a line feed or a carriage return into a converted sentence.
+11. A decided stretch has exactly my wording, by a real division, and no cheaper division gives it.
+    Every other stretch converts as it would without choices.
+12. Passing back an unedited worksheet, in place of any choices that made it, changes nothing in any
+    output.
+13. `--clean` changes only what the chosen words replace.
 
 ## Other rules
 - A character passes through only where words strand it: in a gap that runs from the end of a word
@@ -36,8 +41,8 @@ None.
   exactly, with no normalization.
 - Punctuation, spaces and Latin letters are characters like any other, so they're marked unless a
   word covers them. A space can only be inside a word.
-- Blank lines are skipped, and sentences are numbered without them. Spaces around a dictionary cell
-  are dropped.
+- Blank lines aren't converted or drawn, but they count in the line numbers. A line ends with LF or
+  CR LF, so a carriage return alone is a character. Spaces around a CSV cell are dropped.
 - A dictionary's row is empty if its cells are all empty or only spaces, full-width ones included,
   however many it has. The header is the first row that isn't, so a title above it is refused.
 - Below the header, a row with no word, replacement or cost is skipped if it has as many cells as
@@ -47,6 +52,16 @@ None.
 - A row that's refused for a line break is named by the line where it starts. Skipped rows count in
   the line numbers of all messages.
 - A cost may be negative, and has at most six decimal places. One with more is refused.
+- A row of choices with an empty wording is skipped before its other cells are looked at, so it
+  never repeats another row. It still needs as many cells as the header.
+- A row's line and character are written in the digits 0 to 9 alone, so 03 is 3, and +3 and 3.0 are
+  refused. A line break inside its source or wording is no mistake in itself, but fits no stretch.
+- A row that matches a collapsed stretch, and has its wording, counts as matching but decides
+  nothing. One that gives an open stretch the wording that it had anyway does decide it.
+- A heading's count of open stretches includes the decided ones.
+- The legend only mentions decisions if the picture has one. It then calls the blue line the chosen
+  division, and not the cheapest.
+- A worksheet's cells are never altered, even one that a spreadsheet would take for a formula.
 - An open stretch lists its three cheapest other wordings, and then … if it has more. A collapsed
   one counts its divisions up to 9999.
 - A word that's in both a harmless detour and one that changes the wording is drawn on both sides.
@@ -59,5 +74,5 @@ None.
   hidden for several lanes. It comes out in the same column.
 - A row never breaks inside a stretch. The picture grows past `--width` to hold one.
 - A control character that XML forbids is drawn as U+FFFD. `--text` leaves it as it is.
-- `-o` is refused if it's the same file as DICTIONARY or SENTENCES, even one that's given as
-  `< FILE`. A file that comes through a pipe can't be recognized.
+- `-o` is refused if it's the same file as DICTIONARY, SENTENCES or the choices, even one that's
+  given as `< FILE`. A file that comes through a pipe can't be recognized.
