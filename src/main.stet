@@ -4,10 +4,10 @@
 import cli
 import io
 import system
-import unicode
 import ./cost
 import ./dictionary { Dictionary }
 import ./lattice { Lattice }
+import ./manuscript { Manuscript }
 import ./page
 import ./reading { Reading }
 import ./report
@@ -43,15 +43,10 @@ fn read_dictionary(file: cli.File) -> Dictionary {
   }
 }
 
-fn read_sentences(path: Path?) -> List<Text> {
+fn read_sentences(path: Path?) -> Manuscript {
   bytes = io.reader_or_stdin(path).read_all() catch e { fail Failure.bad_input("{e}") }
   text = bytes.utf8() else fail Failure.bad_input("the sentences aren't UTF-8")
-  var sentences = List<Text>()
-  for line in text.lines() {
-    if not unicode.trim(line).is_empty() { sentences.push(line) }
-  }
-
-  sentences
+  manuscript.split(text)
 }
 
 // With no path, the input is the file that standard input is redirected from, if any. That can only
@@ -77,9 +72,12 @@ fn run(options: Options) {
   refuse_to_overwrite(options.sentences?.path(), out)
 
   words = read_dictionary(options.dictionary)
-  sentences = read_sentences(options.sentences?.path())
+  input = read_sentences(options.sentences?.path())
   unknown_cost = options.unknown_cost.map(cost.of) else words.default_unknown_cost()
-  readings = sentences.map(sentence => Reading.new(Lattice.new(sentence, words, unknown_cost)))
+  readings = input.sentences.map(sentence => {
+    Reading.new(Lattice.new(sentence.text, words, unknown_cost), sentence.line)
+  })
+
   output = if options.text {
     readings.map(report.text).join("")
   } else {

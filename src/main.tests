@@ -154,6 +154,14 @@ test "draws a picture, which grows if a stretch doesn't fit" with scenarios {
   })
 }
 
+test "a heading gives its sentence's line, and blank lines count" with scenarios {
+  with_tool(() => {
+    page = viewer.read_svg(run_command("words", input: "\u{feff}\n软件\r\n \n\n内存").stdout)
+    expect page.all("heading").map(heading => heading.text)
+      == ["Line 2: cost 3, 0 open stretches", "Line 5: cost 3, 1 open stretch"]
+  })
+}
+
 test "--out saves what would be printed" with scenarios {
   with_tool(() => {
     expect run_command("words in -o saved") == CommandResult {}

@@ -13,7 +13,7 @@ const margin = 32
 pub fn svg(sentences: [Reading], width: Int) -> Text {
   var page = Page { row_limit: width - 2 * margin, width }
   page.add_legend()
-  for index, sentence in sentences { page.add_sentence(index + 1, sentence) }
+  for sentence in sentences { page.add_sentence(sentence) }
   page.finish()
 }
 
@@ -45,10 +45,10 @@ fn Page.add_legend(edit self) {
   }
 }
 
-fn Page.add_sentence(edit self, number: Int, sentence: Reading) {
+fn Page.add_sentence(edit self, sentence: Reading) {
   open =
     sentence.stretches.count(stretch => stretch.is_open).with_noun("open stretch", "open stretches")
-  heading = "Sentence {number}: cost {cost.text(sentence.cost())}, {open}"
+  heading = "Line {sentence.line}: cost {cost.text(sentence.cost())}, {open}"
   shapes = label(heading, :source, "heading faint", 0, 0)
   @add_row([Block { width: measure.width(heading, :source), top: -13, bottom: 0, shapes }], gap: 40)
   @add_converted_text(sentence)

@@ -11,7 +11,7 @@ test "an open stretch has a panel, with its wordings and the word that changes t
   expect drawn.count("class='panel'") == 1
   expect drawn.count("class='card ") == 9
   expect drawn.count("class='card other above rewording'") == 1
-  expect drawn.contains(">Sentence 1: cost 2, 1 open stretch<")
+  expect drawn.contains(">Line 1: cost 2, 1 open stretch<")
   expect drawn.contains(">✓ 體內存在 2<") and drawn.contains(">≠ 體記憶體在 +4<")
 }
 
@@ -102,7 +102,8 @@ fn samples_on(page_number: Int) -> List<Sample> {
 const page_widths = [1, 300, 450, 5000]
 
 fn sample_page(page_number: Int) -> Shape {
-  sentences = samples_on(page_number).map(sample => Reading.new(sample_lattice(sample)))
+  samples = samples_on(page_number)
+  sentences = List.filled_by(samples.size, at => Reading.new(sample_lattice(samples[at]), at + 1))
   viewer.read_svg(svg(sentences, page_widths[page_number % page_widths.size]))
 }
 
@@ -205,7 +206,7 @@ test "each sentence's heading, converted text and rows come in that order down t
     blocks = page.children.filter(block => tops[index] <= block.area.top < tops[index + 1])
     section = Shape { ..page, children: blocks.sorted_by(block => block.area.top) }
     best = sample.cheapest()
-    expect section.only("heading").text.starts_with("Sentence {index + 1}: cost {best.cost()},")
+    expect section.only("heading").text.starts_with("Line {index + 1}: cost {best.cost()},")
 
     (lines, cards) = (section.all("converted"), section.all("card"))
     expect lines.map(line => line.text).join("") == best.wording()

@@ -53,9 +53,10 @@ pub fn Stretch.cost(self) -> Cost {
   @chosen.sum(piece => piece.cost)
 }
 
-pub data Reading { stretches: List<Stretch> }
+// `line` is where the sentence is in the input, counted from 1.
+pub data Reading { line: Int, stretches: List<Stretch> }
 
-pub fn Reading.new(sentence: Lattice) -> Reading {
+pub fn Reading.new(sentence: Lattice, line: Int = 1) -> Reading {
   claim sentence.is_cut_into(result.stretches.map(stretch => stretch.lattice))
 
   // The stretches' choices make up a division of the whole sentence, and none is cheaper.
@@ -74,7 +75,7 @@ pub fn Reading.new(sentence: Lattice) -> Reading {
   parts = sentence.stretches()
   stretches = parts.map(part => Stretch.new(part))
   proof joining.stretches_decide_sentence(sentence, stretches)
-  Reading { stretches }
+  Reading { line, stretches }
 }
 
 pub spec fn Reading.division(self) -> [Piece] { joining.chosen_path(@stretches, 0) }

@@ -20,7 +20,7 @@ Path("words.csv").write_text("\n".join(["word,replacement,cost", *rows]), "utf-8
 
 book = "\n".join("".join(rng.choices(words, k=10)) for _ in range(3000))
 picture = run(book)
-assert ">Sentence 3000:" in picture and picture.endswith("</svg>\n")
+assert ">Line 3000:" in picture and picture.endswith("</svg>\n")
 
 laugh = "哈" * 100_000
 assert run(laugh, "--text").startswith(f"{laugh}\n  {laugh}: {laugh} | ")
