@@ -20,10 +20,11 @@ data Options {
   sentences: cli.FileOrDash?,
   out: cli.File?,       // save the result here instead of printing it
   text: Bool,           // write the conversion as text instead of SVG
+  clean: Bool,          // write just the input, with each sentence converted
   width: Width = 1200,  // wrap rows at N pixels
   // cost of a missing character (default: the dearest word's + 1, and at least 1)
   unknown_cost: cost.Written?,
-}
+} where not (text and clean), "give only one of --text and --clean"
 
 type Width = Int where it >= 1
 
@@ -80,6 +81,8 @@ fn run(options: Options) {
 
   output = if options.text {
     readings.map(report.text).join("")
+  } else if options.clean {
+    input.reworded(readings.map(sentence => sentence.converted()))
   } else {
     page.svg(readings, options.width)
   }

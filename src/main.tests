@@ -144,6 +144,33 @@ test "a line break may end a cell, or be anywhere in another column" with scenar
   })
 }
 
+test "--clean converts each sentence, and leaves all else as it was" with scenarios {
+  with_tool(() => {
+    (mark, line_ending, last) = (each("", "\u{feff}"), each("\n", "\r\n"), each("", "\r", "\n \n"))
+    lines: List<Text> = ["", " 软件\t", "\u{3000}", "\u{feff}8G\r内存 "]
+    input = "{mark}{lines.join(line_ending)}{last}"
+    write_file("in", input)
+    expect run_command(each("words --clean", "words in --clean"), input)
+      == CommandResult { stdout: input.replace("软件", "軟體").replace("内存", "記憶體") }
+  })
+}
+
+test "--clean adds nothing to an input with no sentences" with scenarios {
+  with_tool(() => {
+    input = each("", "\u{feff}", " ", "\n\r\n")
+    expect run_command("words --clean", input) == CommandResult { stdout: input }
+  })
+}
+
+test "only one kind of output can be asked for" with scenarios {
+  with_tool(() => {
+    refused = run_command("words in --text --clean")
+    expect refused.exit_code == 2
+      and refused.stdout == ""
+      and refused.stderr.contains("only one of")
+  })
+}
+
 test "draws a picture, which grows if a stretch doesn't fit" with scenarios {
   with_tool(() => {
     expect run_command("words in").stdout.contains("viewBox=\"0 0 1200 ")

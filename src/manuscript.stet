@@ -38,6 +38,19 @@ pub fn split(text: Str) -> Manuscript {
   Manuscript { sentences, ending: between }
 }
 
+// The text, with another wording for each of its sentences.
+pub fn Manuscript.reworded(self, wordings: [Text]) -> Text {
+  require wordings.size == @sentences.size
+
+  var text = ""
+  for index, sentence in @sentences {
+    text.add(sentence.before)
+    text.add(wordings[index])
+  }
+
+  text + @ending
+}
+
 // Returns a text's first line, that line's ending, and the rest.
 fn first_line(text: Str) -> (Str, Str, Str) {
   claim result.0 + result.1 + result.2 == text

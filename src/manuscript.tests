@@ -19,3 +19,9 @@ test "what lies between the sentences is kept" {
     ending: "\n\n",
   }
 }
+
+test "a text that's given its own sentences is unchanged" {
+  text = each(parts) + each(parts) + each(parts) + each(parts)
+  whole = split(text)
+  expect whole.reworded(whole.sentences.map(one => one.text)) == text
+}
