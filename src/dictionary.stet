@@ -2,6 +2,7 @@
 import csv
 import unicode
 import ./cost { Cost }
+import ./sheet { Sheet }
 
 pub data Entry { replacement: Text, cost: Cost, line: Int }
 
@@ -57,21 +58,17 @@ fn read_entries(text: Str) -> Map<Text, Entry> {
     every word, entry in result { is_one_line(word) and is_one_line(entry.replacement) }
   }
 
-  // A csv.named_reader would refuse two columns with one name, even if neither is needed.
-  var rows = csv.reader(text, ',')
-  if not next_filled_row(edit rows) { fail Invalid { line: 1, problem: :no_header } }
-  column_count = rows.row.size
+  var rows = Sheet.new(text)
   word_column = find_column(rows, "word")
   replacement_column = find_column(rows, "replacement")
   cost_column = find_column(rows, "cost")
 
   var entries = Map<Text, Entry>()
-  while next_filled_row(edit rows) {
-    line = rows.line
-    if rows.row.size != column_count { fail Invalid { line, problem: :not_csv(:wrong_cell_count) } }
-    word = cell(rows, word_column)
-    given = cell(rows, replacement_column)
-    cost_text = cell(rows, cost_column)
+  while rows.next() {
+    line = rows.line()
+    word = rows.cell(word_column)
+    given = rows.cell(replacement_column)
+    cost_text = rows.cell(cost_column)
 
     // Such a row only has text in the columns that are ignored, as a section's title does.
     if word.is_empty() and given.is_empty() and cost_text.is_empty() { continue }
@@ -89,25 +86,9 @@ fn read_entries(text: Str) -> Map<Text, Entry> {
   entries
 }
 
-// Moves to the next row that holds more than spaces, or returns false if there's none.
-fn next_filled_row(edit rows: csv.Reader) -> Bool {
-  while rows.next() {
-    if rows.row.any(text => not unicode.trim(text).is_empty()) { return true }
-  }
-
-  false
+fn find_column(rows: Sheet, name: Str) -> Size {
+  rows.column(name) else fail Invalid { line: rows.header_line, problem: :no_header }
 }
-
-fn find_column(header: csv.Reader, name: Str) -> Size {
-  names = List.filled_by(header.row.size, column => cell(header, column).lower_ascii())
-  if names.count(other => other == name) > 1 {
-    fail Invalid { line: header.line, problem: :not_csv(:duplicate_column) }
-  }
-
-  names.find(name) else fail Invalid { line: header.line, problem: :no_header }
-}
-
-fn cell(rows: csv.Reader, column: Size) -> Text { unicode.trim(rows.row[column]) }
 
 fn has_line_break(text: Str) -> Bool { text.has('\n') or text.has('\r') }
 
