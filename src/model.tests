@@ -112,6 +112,11 @@ fn cheapest_of(divisions: [Division]) -> Division {
 
 pub fn Sample.cheapest(self) -> Division { cheapest_of(@divisions()) }
 
+pub fn cheapest_giving(divisions: [Division], wording: Str) -> Division? {
+  giving = divisions.filter(one => one.wording() == wording)
+  if giving.is_empty() { none } else { cheapest_of(giving) }
+}
+
 fn Sample.is_crossed(self, at: Int) -> Bool {
   any start in 0..at {
     any end in at + 1..=@characters.size { @word_at(start, end) is not none }
