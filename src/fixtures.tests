@@ -3,6 +3,7 @@ import ./cost
 import ./dictionary
 import ./lattice { Lattice, Piece }
 import ./model { Division, Sample, Word }
+import ./reading { Reading }
 
 // Rows are separated by spaces, as in "内存,記憶體,1 存在,,1".
 pub fn lattice_of(sentence: Str, rows: Str) -> Lattice {
@@ -12,6 +13,13 @@ pub fn lattice_of(sentence: Str, rows: Str) -> Lattice {
 
 pub fn sample_lattice(sample: Sample) -> Lattice {
   Lattice.new(sample.sentence(), dictionary.parse(sample.csv()), sample.unknown_cost * cost.one)
+}
+
+// A sentence whose first stretch has been given a wording.
+pub fn decided(whole: Lattice, wanted: Str) -> Reading {
+  var sentence = Reading.new(whole)
+  sentence.stretches[0] = sentence.stretches[0].with_wording(wanted) else panic("it can have it")
+  sentence
 }
 
 // A path in the model's terms.

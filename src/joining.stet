@@ -102,6 +102,7 @@ pub spec fn is_accounted_for(path: [Piece], stretches: [Stretch], from: Int) -> 
 
 proof fn rest_is_accounted_for(whole: Lattice, stretches: [Stretch], from: Int, path: [Piece]) {
   require are_rest_of(whole, stretches, from), whole.is_path(path, from)
+  require every stretch in stretches { not stretch.is_decided }
   claim is_accounted_for(path, stretches, from)
 
   if stretches.first() is some(first) {
@@ -115,6 +116,7 @@ proof fn rest_is_accounted_for(whole: Lattice, stretches: [Stretch], from: Int, 
 
 pub proof fn stretches_decide_sentence(whole: Lattice, stretches: [Stretch]) {
   require whole.is_cut_into(stretches.map(stretch => stretch.lattice))
+  require every stretch in stretches { not stretch.is_decided }
   claim whole.is_division(chosen_path(stretches, 0))
   claim every path: List<Piece> {
     if whole.is_division(path) { is_accounted_for(path, stretches, 0) }

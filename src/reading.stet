@@ -1,4 +1,4 @@
-// What's decided about a sentence: how each stretch is converted, and whether it's opened.
+// How each stretch of a sentence is converted, and whether it's opened.
 part proofs/reading
 
 import ./cheapest { total_cost }
@@ -6,6 +6,7 @@ import ./cost { Cost }
 import ./dictionary { Dictionary }
 import ./joining
 import ./lattice { Lattice, Piece }
+import ./spelling
 import ./wording { Alignment, spelled_by }
 
 pub type Stretch {
@@ -13,11 +14,15 @@ pub type Stretch {
   pub readonly chosen: List<Piece>,
   pub readonly wording: Alignment,
   pub readonly is_open: Bool,
+  pub readonly is_decided: Bool = false,  // whether the editor picked the wording
 }
   claim @lattice.is_division(@chosen) and @wording.text.bytes == spelled_by(@chosen)
-  // No division is cheaper than the chosen one.
+  claim @is_open or not @is_decided
+  // No division is cheaper than the chosen one, unless it lacks the wording that the editor picked.
   claim every path: List<Piece> {
-    if @lattice.is_division(path) { total_cost(@chosen) <= total_cost(path) }
+    if @lattice.is_division(path) and (not @is_decided or spelled_by(path) == @wording.text.bytes) {
+      total_cost(@chosen) <= total_cost(path)
+    }
   }
   // A collapsed stretch hides no other wording.
   claim every path: List<Piece> {
@@ -31,7 +36,7 @@ pub type Stretch {
   }
 
 fn Stretch.new(take part: Lattice) -> Stretch {
-  claim identical(result.lattice, old part)
+  claim identical(result.lattice, old part) and not result.is_decided
 
   chosen = cheapest.division(part)
   alignment = wording.align(part, chosen)
@@ -47,6 +52,37 @@ fn Stretch.new(take part: Lattice) -> Stretch {
   Stretch { lattice: part, chosen, wording: alignment, is_open }
 }
 
+// The stretch with the editor's wording, or none if no division gives it. A collapsed stretch has
+// nothing to decide.
+pub fn Stretch.with_wording(self, wanted: Str) -> Stretch? {
+  claim (result is not none) == @can_have(wanted)
+  claim if result is some(after) { after.is_reworded(self, wanted) }
+
+  if not @is_open {
+    return if wanted == @wording.text { self } else { none }
+  }
+
+  chosen = try spelling.division(@lattice, wanted)
+  alignment = wording.align(@lattice, chosen)
+  Stretch { lattice: @lattice, chosen, wording: alignment, is_open: true, is_decided: true }
+}
+
+pub spec fn Stretch.can_have(self, wanted: Str) -> Bool {
+  any path: List<Piece> {
+    @lattice.is_division(path) and spelled_by(path) == wanted.bytes
+  }
+}
+
+// Whether this is what a stretch becomes when the editor gives it a wording.
+pub spec fn Stretch.is_reworded(self, before: Stretch, wanted: Str) -> Bool {
+  @wording.text == wanted
+    and if before.is_open {
+      @is_decided and identical(@lattice, before.lattice)
+    } else {
+      identical(self, before)
+    }
+}
+
 pub fn Stretch.cost(self) -> Cost {
   claim result == total_cost(@chosen)
 
@@ -56,7 +92,9 @@ pub fn Stretch.cost(self) -> Cost {
 // `line` is where the sentence is in the input, counted from 1.
 pub data Reading { line: Int, stretches: List<Stretch> }
 
+// The reading that the costs alone give.
 pub fn Reading.new(sentence: Lattice, line: Int = 1) -> Reading {
+  claim result.line == line and every stretch in result.stretches { not stretch.is_decided }
   claim sentence.is_cut_into(result.stretches.map(stretch => stretch.lattice))
 
   // The stretches' choices make up a division of the whole sentence, and none is cheaper.

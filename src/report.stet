@@ -1,5 +1,5 @@
 // The conversion as plain text.
-import ./reading { Reading }
+import ./reading { Reading, Stretch }
 import ./rivals
 
 // The converted sentence, and below it an indented line for each open stretch, and one for the
@@ -7,16 +7,24 @@ import ./rivals
 pub fn text(sentence: Reading) -> Text {
   var lines = "{sentence.converted()}\n"
   for stretch in sentence.stretches {
-    if not stretch.is_open { continue }
-    others = rivals.of(stretch)
-    lines.add("  {stretch.lattice.source()}: {stretch.wording.text}")
-    for rival in others.cheapest { lines.add(" | {rival.wording} ({rival.margin()})") }
-    lines.add(if others.has_more { " | …\n" } else { "\n" })
+    if stretch.is_open {
+      lines.add("  {stretch.lattice.source()}: {options(stretch)}\n")
+    }
   }
 
   missing = missing_runs(sentence).map(run => "[{run}]")
   if not missing.is_empty() { lines.add("  not in the dictionary: {missing.join(" ")}\n") }
   lines
+}
+
+// An open stretch's wording, and then the cheapest others.
+fn options(stretch: Stretch) -> Text {
+  var listed = stretch.wording.text
+  if stretch.is_decided { listed.add(" (decided)") }
+  others = rivals.of(stretch)
+  for rival in others.cheapest { listed.add(" | {rival.wording} ({rival.margin()})") }
+  if others.has_more { listed.add(" | …") }
+  listed
 }
 
 // Neighbors are joined, so that a name such as iPad reads as one.

@@ -1,4 +1,4 @@
-import ./fixtures { sample_lattice }
+import ./fixtures { decided, lattice_of, sample_lattice }
 import ./model
 
 test "the model's missing characters are listed in order, below a sentence that's left plain" {
@@ -11,4 +11,9 @@ test "the model's missing characters are listed in order, below a sentence that'
   runs = spaced.words().map(run => "[{run}]")
   listed = lines.filter(line => line.contains("not in the dictionary"))
   expect listed == if runs.is_empty() { [] } else { ["  not in the dictionary: {runs.join(" ")}"] }
+}
+
+test "the margins and the missing characters follow a decision" {
+  expect text(decided(lattice_of("占用", "占用,佔用,4 用,,2.5"), "占用"))
+    == "占用\n  占用: 占用 (decided) | 佔用 (-3.5)\n  not in the dictionary: [占]\n"
 }

@@ -3,7 +3,8 @@ import ./cost { Cost }
 import ./lattice { Lattice }
 import ./reading { Stretch }
 
-// A wording, and how much more its cheapest division costs than the chosen one.
+// A wording, and how much more its cheapest division costs than the chosen one. That can be
+// negative if the stretch is decided.
 pub data Rival { wording: Text, extra_cost: Cost }
 
 pub data Rivals { cheapest: List<Rival>, has_more: Bool }
@@ -20,7 +21,9 @@ pub fn of(stretch: Stretch) -> Rivals {
 }
 
 pub fn Rival.margin(self) -> Text {
-  if @extra_cost == 0 { "tie" } else { "+{cost.text(@extra_cost)}" }
+  if @extra_cost == 0 { return "tie" }
+  amount = cost.text(@extra_cost)
+  if @extra_cost > 0 { "+{amount}" } else { amount }
 }
 
 data Candidate { prefix: Size, cost: Cost }

@@ -1,5 +1,5 @@
 import ./fixtures { lattice_of, sample_lattice }
-import ./model
+import ./model { Division }
 
 fn rivals_of(sentence: Str, rows: Str) -> List<Text> {
   stretch = reading.Reading.new(lattice_of(sentence, rows)).stretches[0]
@@ -13,23 +13,32 @@ test "a rival is found behind cheaper divisions that change nothing" {
 
 expect rivals_of("内存在", "内存,記憶體,1 存在,,1") == ["内存在 tie"]
 
-test "lists the model's cheapest other wordings" {
+fn expect_rivals(stretch: Stretch, divisions: [Division]) {
+  chosen = model.cheapest_giving(divisions, stretch.wording.text) else panic("it's a real wording")
+  var extra_costs = Map<Text, Cost>()
+  for division in divisions.sorted_by(one => one.cost()) {
+    if division.wording() == chosen.wording() { continue }
+    _ = extra_costs.get_or_insert(division.wording(), (division.cost() - chosen.cost()) * cost.one)
+  }
+
+  found = of(stretch)
+  expect found.has_more == (extra_costs.size > 3)
+  expect found.cheapest.map(rival => rival.extra_cost) == extra_costs.values().first_items(3)
+  for rival in found.cheapest {
+    expect extra_costs.swap_remove(rival.wording) == rival.extra_cost
+  }
+}
+
+test "lists the model's cheapest other wordings, whichever is decided on" {
   sample = model.sample(each(0..model.sample_count))
   var from = 0
   for stretch in reading.Reading.new(sample_lattice(sample)).stretches {
     to = from + stretch.lattice.length()
-    divisions = sample.divisions_between(from, to).sorted_by(division => division.cost())
-    var extra_costs = Map<Text, Cost>()
-    for division in divisions.filter(one => one.wording() != stretch.wording.text) {
-      extra = division.cost() - divisions[0].cost()
-      _ = extra_costs.get_or_insert(division.wording(), extra * cost.one)
-    }
-
-    found = of(stretch)
-    expect found.has_more == (extra_costs.size > 3)
-    expect found.cheapest.map(rival => rival.extra_cost) == extra_costs.values().first_items(3)
-    for rival in found.cheapest {
-      expect extra_costs.swap_remove(rival.wording) == rival.extra_cost
+    divisions = sample.divisions_between(from, to)
+    expect divisions.all(division => stretch.cost() <= division.cost() * cost.one)
+    expect_rivals(stretch, divisions)
+    for wanted in Set.of(divisions.map(division => division.wording())) {
+      expect_rivals(stretch.with_wording(wanted) else panic("a division gives it"), divisions)
     }
 
     from = to
