@@ -1,5 +1,6 @@
 // The editor's choices: the wording that certain stretches are to have.
 import csv
+import ./reading { Reading, Stretch }
 import ./sheet { Sheet }
 
 // Lines and characters count from 1.
@@ -22,6 +23,8 @@ pub type Problem =
   | bad_number
   | character_without_line
   | repeated_target(first_line: Int)
+  | no_match(source: Text)
+  | impossible_wording(source: Text, wording: Text)
 
 pub fn Problem.message(self) -> Text {
   match self {
@@ -31,6 +34,8 @@ pub fn Problem.message(self) -> Text {
     :bad_number => "the line and the character have to be whole numbers from 1"
     :character_without_line => "there's a character but no line"
     :repeated_target(first_line) => "line {first_line} has the same source, line and character"
+    :no_match(source) => "no stretch in that place has {source} as its whole source"
+    :impossible_wording(source, wording) => "no division of {source} gives {wording}"
   }
 }
 
@@ -80,4 +85,44 @@ fn read_number(cells: Sheet, column: Size?) -> Int? {
   if written.is_empty() { return none }
   if written.parse_digits(10) is some(number) and number >= 1 { return number }
   fail Invalid { line: cells.line(), problem: :bad_number }
+}
+
+// Gives each stretch the wording of the narrowest row that matches it.
+pub fn Choices.apply(self, edit sentences: List<Reading>) {
+  var matched = Set<Target>()
+  for edit sentence in sentences { @apply_to_sentence(edit sentence, edit matched) }
+
+  for target, row in @rows {
+    if target.scope != :everywhere and not matched.has(target) {
+      fail Invalid { line: row.line, problem: :no_match(target.source) }
+    }
+  }
+}
+
+fn Choices.apply_to_sentence(self, edit sentence: Reading, edit matched: Set<Target>) {
+  var character = 1
+  for edit stretch in sentence.stretches {
+    @apply_to_stretch(edit stretch, sentence.line, character, edit matched)
+    character += stretch.lattice.length()
+  }
+}
+
+fn Choices.apply_to_stretch(
+  self,
+  edit stretch: Stretch,
+  line: Int,
+  character: Int,
+  edit matched: Set<Target>,
+) {
+  // Every row that matches is tried, since each has to be possible. The narrowest comes last.
+  source = stretch.lattice.source()
+  for scope in [Scope.everywhere, :on_line(line), :at(line, character)] {
+    target = Target { source, scope }
+    row = @rows.get(target) else continue
+    if not stretch.reword(row.wording) {
+      fail Invalid { line: row.line, problem: :impossible_wording(source, row.wording) }
+    }
+
+    matched.add(target)
+  }
 }

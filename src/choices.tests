@@ -1,3 +1,6 @@
+import ./fixtures { as_division, sample_lattice }
+import ./model { Outcome }
+
 fn parse_rows(rows: Str) -> Choices { parse("line,character,source,wording\n{rows}") }
 
 fn listed(choices: Choices) -> List<(Text, Scope, Text, Int)> {
@@ -56,4 +59,44 @@ test "each other mistake is reported with its line" {
     line: 1,
     problem: :not_csv(:duplicate_column),
   }
+}
+
+fn outcomes_of(sentence: Reading) -> List<Outcome> {
+  sentence.stretches.map(stretch => Outcome {
+    division: as_division(stretch.lattice, stretch.chosen),
+    is_open: stretch.is_open,
+    is_decided: stretch.is_decided,
+  })
+}
+
+test "stretches are decided, and rows are refused, just as the model says" {
+  seed = each(0..model.sample_count)
+  sample = each(model.sample(seed), model.shifting_sample(seed))
+  rows = sample.draw_choices(seed)
+  var sentences = model.sample_lines.map(line => Reading.new(sample_lattice(sample), line))
+  parse(model.choices_csv(rows)).apply(edit sentences) catch invalid {
+    expect sample.refuses(rows[invalid.line - 2])
+    return
+  }
+
+  expect not rows.any(row => sample.refuses(row))
+  for sentence in sentences {
+    expect outcomes_of(sentence) == sample.outcomes(rows, sentence.line)
+  }
+}
+
+test "the drawn choices are often refused, and often change a wording" {
+  samples = List.filled_by(300, model.shifting_sample)
+  var refused = 0, changed = 0
+  for seed, sample in samples {
+    rows = sample.draw_choices(seed)
+    if rows.any(row => sample.refuses(row)) {
+      refused += 1
+    } else if sample.outcomes(rows, 1).map(one => one.division.wording()).join("")
+        != sample.cheapest().wording() {
+      changed += 1
+    }
+  }
+
+  expect refused >= 30 and changed >= 30
 }

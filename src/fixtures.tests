@@ -18,7 +18,7 @@ pub fn sample_lattice(sample: Sample) -> Lattice {
 // A sentence whose first stretch has been given a wording.
 pub fn decided(whole: Lattice, wanted: Str) -> Reading {
   var sentence = Reading.new(whole)
-  sentence.stretches[0] = sentence.stretches[0].with_wording(wanted) else panic("it can have it")
+  expect sentence.stretches[0].reword(wanted)
   sentence
 }
 

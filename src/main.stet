@@ -4,6 +4,7 @@
 import cli
 import io
 import system
+import ./choices
 import ./cost
 import ./dictionary { Dictionary }
 import ./lattice { Lattice }
@@ -18,6 +19,8 @@ import ./report
 data Options {
   dictionary: cli.File,
   sentences: cli.FileOrDash?,
+  // CSV with the columns source and wording, and perhaps line and character, that decides stretches
+  choices: cli.File?,
   out: cli.File?,       // save the result here instead of printing it
   text: Bool,           // write the conversion as text instead of SVG
   clean: Bool,          // write just the input, with each sentence converted
@@ -35,12 +38,21 @@ Options is cli.Cli {
   unknown_cost as "--unknown-cost COST"
 }
 
-type Failure = bad_dictionary(Text) | bad_input(Text) | write_failed(Text)
+type Failure = bad_csv(Text) | bad_input(Text) | write_failed(Text)
+
+fn mistake_in(file: cli.File, line: Int, message: Str) -> Failure {
+  :bad_csv("{file.text()}: line {line}: {message}")
+}
 
 fn read_dictionary(file: cli.File) -> Dictionary {
   text = io.read_text(file.path()) catch e { fail Failure.bad_input("{e}") }
-  dictionary.parse(text) catch e {
-    fail Failure.bad_dictionary("{file.text()}: line {e.line}: {e.problem.message()}")
+  dictionary.parse(text) catch e { fail mistake_in(file, e.line, e.problem.message()) }
+}
+
+fn apply_choices(file: cli.File, edit readings: List<Reading>) {
+  text = io.read_text(file.path()) catch e { fail Failure.bad_input("{e}") }
+  choices.parse(text).apply(edit readings) catch e {
+    fail mistake_in(file, e.line, e.problem.message())
   }
 }
 
@@ -71,14 +83,16 @@ fn run(options: Options) {
   out = options.out?.path()
   refuse_to_overwrite(options.dictionary.path(), out)
   refuse_to_overwrite(options.sentences?.path(), out)
+  if options.choices is some(file) { refuse_to_overwrite(file.path(), out) }
 
   words = read_dictionary(options.dictionary)
   input = read_sentences(options.sentences?.path())
   unknown_cost = options.unknown_cost.map(cost.of) else words.default_unknown_cost()
-  readings = input.sentences.map(sentence => {
+  var readings = input.sentences.map(sentence => {
     Reading.new(Lattice.new(sentence.text, words, unknown_cost), sentence.line)
   })
 
+  if options.choices is some(file) { apply_choices(file, edit readings) }
   output = if options.text {
     readings.map(report.text).join("")
   } else if options.clean {
@@ -99,7 +113,7 @@ fn main() -> u8 {
   options = cli.read<Options>("lattice") catch e { return cli.report(e) }
   run(options) catch failure {
     return match failure {
-      :bad_dictionary(message) => report_error(1, message)
+      :bad_csv(message) => report_error(1, message)
       :bad_input(message) => report_error(2, message)
       :write_failed(message) => report_error(3, message)
     }

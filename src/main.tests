@@ -226,3 +226,129 @@ test "the help gives the default cost of a missing character" with scenarios {
     expect run_command("--help").stdout.contains("the dearest word's + 1, and at least 1")
   })
 }
+
+const ticket_words: Str = """
+  word,replacement,cost
+  工,,5
+  工程,,3
+  程序,程式,3
+  序号,序號,4
+  号,號,4
+  号码,號碼,3
+  码,碼,5
+  内存,記憶體,3
+  内,內,4
+  存,,5
+  软件,軟體,3
+  """
+
+fn run_with(choices: Str, options: Str, input: Str, words: Str = ticket_words) -> CommandResult {
+  write_file("d.csv", words)
+  write_file("c.csv", choices)
+  run_command("d.csv --choices c.csv {options}", input)
+}
+
+test "a house list decides the open stretches that it matches, and may match none" with scenarios {
+  with_tool(() => {
+    rows = "source,wording\n工程序号码,工程序號碼\n打印机密,列印機密\n软件,軟體\n内存,\n"
+    expect run_with(rows, "--text", "软件工程序号码内存。\n") == CommandResult {
+      stdout: """
+        軟體工程序號碼記憶體。
+          工程序号码: 工程序號碼 (decided) | 工程式號碼 (-1)
+          内存: 記憶體 | 內存 (+6)
+          not in the dictionary: [。]
+
+        """,
+    }
+  })
+}
+
+test "the narrowest row wins, and blank lines and leading spaces count" with scenarios {
+  with_tool(() => {
+    rows = "wording,character,line,source,note\n內存,6,3,内存,\n內存,,,内存,house style\n,,,,\n記憶體,,3,内存,\n"
+    expect run_with(
+      rows,
+      "--clean",
+      "\u{feff}内存\r\n \r\n\u{3000}\u{3000}内存，内存，内存 \n\n软件内存",
+    )
+      == CommandResult {
+        stdout: "\u{feff}內存\r\n \r\n\u{3000}\u{3000}記憶體，內存，記憶體 \n\n軟體內存",
+      }
+  })
+}
+
+test "the byte order mark isn't a character, and a variation selector isn't either" with scenarios {
+  with_tool(() => {
+    rows = "source,wording,line,character\n内存,內存,1,2\n"
+    expect run_with(rows, "--clean", "\u{feff}葛\u{e0100}内存内存")
+      == CommandResult { stdout: "\u{feff}葛\u{e0100}內存記憶體" }
+  })
+}
+
+test "a decision may pass a listed word through" with scenarios {
+  with_tool(() => {
+    words = "word,replacement,cost\n相信,,3\n相,,5\n信息,資訊,3\n息,,6\n息肉,瘜肉,6\n肉,,4\n占用,佔用,4\n用,,2.5\n"
+    rows = "source,wording\n相信息肉,相信息肉\n占用,占用\n"
+    expect run_with(rows, "--text", "相信息肉\n占用\n", words) == CommandResult {
+      stdout: """
+        相信息肉
+          相信息肉: 相信息肉 (decided) | 相信瘜肉 (-4) | 相資訊肉 (-1)
+        占用
+          占用: 占用 (decided) | 佔用 (-5.5)
+          not in the dictionary: [占]
+
+        """,
+    }
+  })
+}
+
+test "any division's wording will do, however far down the list it is" with scenarios {
+  with_tool(() => {
+    (source, wording) = ("甲".repeat(100), "AB".repeat(30) + "BBBBB")
+    words = "word,replacement,cost\n甲,A,1\n甲甲,B,3\n"
+    expect run_with("source,wording\n{source},{wording}\n", "--clean", "{source}。甲甲\n", words)
+      == CommandResult { stdout: "{wording}。AA\n" }
+  })
+}
+
+test "an impossible wording is refused, even if it loses or the stretch is collapsed"
+    with scenarios {
+  with_tool(() => {
+    options = each("", "--clean", "-o saved")
+    rows = "line,character,source,wording\n1,1,内存,記憶體\n\n,,内存,內儲\n"
+    expect run_with(rows, options, "内存\n")
+      == refusal(1, "c.csv: line 4: no division of 内存 gives 內儲")
+    expect run_with("source,wording\n软件,软件\n", options, "软件\n")
+      == refusal(1, "c.csv: line 2: no division of 软件 gives 软件")
+    expect read_file("saved") is none
+  })
+}
+
+test "a row with a line has to match a whole stretch there" with scenarios {
+  with_tool(() => {
+    expect run_with(
+      "line,source,wording\n2,内存,內存\n1,程序,程式\n",
+      "--text",
+      "工程序号码\n内存\n",
+    ) == refusal(1, "c.csv: line 3: no stretch in that place has 程序 as its whole source")
+    expect run_with("line,source,wording\n1,内存,內存\n", "--text", each("", "\n内存"))
+      == refusal(1, "c.csv: line 2: no stretch in that place has 内存 as its whole source")
+  })
+}
+
+test "choices that are malformed exit with 1, and unreadable ones with 2" with scenarios {
+  with_tool(() => {
+    expect run_with("source,wording\n,內存\n", "", "")
+      == refusal(1, "c.csv: line 2: the source is empty")
+    write_file("gbk", [u8(0xc4), 0xda])
+    expect run_command("words in --choices {each("gbk", "x")}").exit_code == 2
+  })
+}
+
+test "the choices are never overwritten" with scenarios {
+  with_tool(() => {
+    rows = "source,wording\n"
+    expect run_with(rows, "-o ./c.csv", "内存") == refusal(2, "--out is one of the inputs")
+    expect read_file("c.csv") == rows
+  })
+}

@@ -194,3 +194,86 @@ pub fn Sample.detours(self) -> List<Detour> {
 pub fn Detour.clashes_with(self, other: Detour) -> Bool {
   @offsets.any((at, offset) => other.offsets.get(at) is some(theirs) and theirs != offset)
 }
+
+// A row of choices.
+pub data Choice { source: Text, wording: Text, line: Int?, character: Int? }
+
+// The lines of the input that have a sample's sentence, when choices are tried on it.
+pub const sample_lines = [1, 3]
+
+// Most of these rows fit a stretch, and some just miss.
+pub fn Sample.draw_choices(self, seed: Int) -> List<Choice> {
+  var rng = random.new(u64(seed) + 1_000_000), choices = List<Choice>()
+  stretches = @stretches()
+  for _ in 0..=rng.below(6) {
+    (from, to) = stretches[rng.below(stretches.size)]
+    divisions = @divisions_between(from, to)
+    var wording = divisions[rng.below(divisions.size)].wording()
+    if rng.below(25) == 0 { wording.add("a") }
+    end = if to - from > 1 and rng.below(25) == 0 { to - 1 } else { to }
+    source = @characters[from..end].join("")
+
+    depth = rng.below(3)
+    line: Int? = if depth == 0 {
+      none
+    } else if rng.below(25) == 0 {
+      2
+    } else {
+      sample_lines[rng.below(2)]
+    }
+
+    character: Int? = if depth < 2 {
+      none
+    } else if rng.below(25) == 0 {
+      from + 2
+    } else {
+      from + 1
+    }
+
+    if not choices.any(one => (one.source, one.line, one.character) == (source, line, character)) {
+      choices.push(Choice { source, wording, line, character })
+    }
+  }
+
+  choices
+}
+
+fn cell(number: Int?) -> Text { number.map(known => "{known}") else "" }
+
+pub fn choices_csv(choices: [Choice]) -> Text {
+  rows = choices.map(one => "{one.source},{one.wording},{cell(one.line)},{cell(one.character)}\n")
+  "source,wording,line,character\n" + rows.join("")
+}
+
+fn Sample.matches(self, choice: Choice, line: Int, from: Int, to: Int) -> Bool {
+  choice.source == @characters[from..to].join("")
+    and (choice.line is none or choice.line == line)
+    and (choice.character is none or choice.character == from + 1)
+}
+
+pub fn Sample.refuses(self, choice: Choice) -> Bool {
+  matched =
+    @stretches().filter(((from, to)) => sample_lines.any(line => @matches(choice, line, from, to)))
+  (choice.line is not none and matched.is_empty())
+    or matched.any(
+      ((from, to)) => cheapest_giving(@divisions_between(from, to), choice.wording) is none
+    )
+}
+
+// How a stretch is converted.
+pub data Outcome { division: Division, is_open: Bool, is_decided: Bool }
+
+pub fn Sample.outcomes(self, choices: [Choice], line: Int) -> List<Outcome> {
+  @stretches().map(((from, to)) => {
+    divisions = @divisions_between(from, to)
+    is_open = divisions.any(one => one.wording() != divisions[0].wording())
+    matching = choices.filter(one => @matches(one, line, from, to))
+    narrowest = matching.max_by(one => (one.character is not none, one.line is not none))
+    if is_open and narrowest is some(choice) {
+      division = cheapest_giving(divisions, choice.wording) else panic("the choice isn't refused")
+      Outcome { division, is_open, is_decided: true }
+    } else {
+      Outcome { division: cheapest_of(divisions), is_open, is_decided: false }
+    }
+  })
+}

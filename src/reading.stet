@@ -52,19 +52,18 @@ fn Stretch.new(take part: Lattice) -> Stretch {
   Stretch { lattice: part, chosen, wording: alignment, is_open }
 }
 
-// The stretch with the editor's wording, or none if no division gives it. A collapsed stretch has
-// nothing to decide.
-pub fn Stretch.with_wording(self, wanted: Str) -> Stretch? {
-  claim (result is not none) == @can_have(wanted)
-  claim if result is some(after) { after.is_reworded(self, wanted) }
+// Gives the stretch the editor's wording, or returns false if no division has it. A collapsed
+// stretch has nothing to decide.
+pub fn Stretch.reword(edit self, wanted: Str) -> Bool {
+  claim result == (old self).can_have(wanted)
+  claim if result { @is_reworded(old self, wanted) } else { identical(self, old self) }
 
-  if not @is_open {
-    return if wanted == @wording.text { self } else { none }
-  }
-
-  chosen = try spelling.division(@lattice, wanted)
-  alignment = wording.align(@lattice, chosen)
-  Stretch { lattice: @lattice, chosen, wording: alignment, is_open: true, is_decided: true }
+  if not @is_open { return wanted == @wording.text }
+  chosen = spelling.division(@lattice, wanted) else return false
+  @wording = wording.align(@lattice, chosen)
+  @chosen = chosen
+  @is_decided = true
+  true
 }
 
 pub spec fn Stretch.can_have(self, wanted: Str) -> Bool {

@@ -53,15 +53,15 @@ test "a sentence is converted by the model's cheapest division" {
 }
 
 test "an open stretch is decided even by the wording that it had, and stays open" {
-  stretch = Reading.new(lattice_of("内存", "内存,記憶體,1 内,內,1 存,,1")).stretches[0]
+  var stretch = copy Reading.new(lattice_of("内存", "内存,記憶體,1 内,內,1 存,,1")).stretches[0]
   wanted = each("記憶體", "內存")
-  after = stretch.with_wording(wanted) else panic("a division gives it")
-  expect after.is_decided and after.is_open and after.wording.text == wanted
-  expect stretch.with_wording("内存") is none
+  expect not stretch.reword("内存") and not stretch.is_decided
+  expect stretch.reword(wanted)
+  expect stretch.is_decided and stretch.is_open and stretch.wording.text == wanted
 }
 
 test "a collapsed stretch takes only its own wording, and isn't decided by it" {
-  stretch = Reading.new(lattice_of("软件", "软件,軟體,1")).stretches[0]
-  expect stretch.with_wording("軟體")?.is_decided == false
-  expect stretch.with_wording("软件") is none
+  var stretch = copy Reading.new(lattice_of("软件", "软件,軟體,1")).stretches[0]
+  expect not stretch.reword("软件")
+  expect stretch.reword("軟體") and not stretch.is_decided
 }

@@ -38,7 +38,9 @@ test "lists the model's cheapest other wordings, whichever is decided on" {
     expect divisions.all(division => stretch.cost() <= division.cost() * cost.one)
     expect_rivals(stretch, divisions)
     for wanted in Set.of(divisions.map(division => division.wording())) {
-      expect_rivals(stretch.with_wording(wanted) else panic("a division gives it"), divisions)
+      var reworded = copy stretch
+      expect reworded.reword(wanted)
+      expect_rivals(reworded, divisions)
     }
 
     from = to
