@@ -81,12 +81,14 @@ fn opened(stretch: Stretch, layout: Figure) -> Block {
   shapes.push("<path class='lead' d='M0 0H{left}M{left + layout.width()} 0H{width}'/>")
   lattice = [ruler(stretch, layout), paths(stretch, layout), junction_dots(layout)]
   shapes.push("<g transform='translate({left} 0)'>{Html.join(lattice)}</g>")
-  Block { width, top, bottom, shapes: "<g class='open'>{shapes}</g>" }
+  kind = if stretch.is_decided { "open decided" } else { "open" }
+  Block { width, top, bottom, shapes: "<g class='{kind}'>{shapes}</g>" }
 }
 
 fn caption(stretch: Stretch) -> List<Text> {
   others = rivals.of(stretch)
   var lines: List<Text> = ["✓ {stretch.wording.text} {cost.text(stretch.cost())}"]
+  if stretch.is_decided { lines[0].add(" (decided)") }
   for rival in others.cheapest { lines.push("≠ {rival.wording} {rival.margin()}") }
   if others.has_more { lines.push("≠ …") }
   lines

@@ -1,5 +1,5 @@
 import random
-import ./fixtures { lattice_of, sample_lattice, spelled }
+import ./fixtures { decided, lattice_of, sample_lattice, spelled }
 import ./model { Detour, Span, Word }
 
 // The first stretch's lanes, from the top down.
@@ -46,9 +46,9 @@ test "an open stretch places every piece, and none overlaps another in its lane"
 // A sentence's words, by how they're drawn. `open` has all that are in an open stretch.
 data Sides { above: Set<Span>, below: Set<Span>, orange: Set<Span>, open: Set<Span> }
 
-fn sides_of(sample: model.Sample) -> Sides {
+fn sides_of(sentence: reading.Reading) -> Sides {
   var sides = Sides { above: Set(), below: Set(), orange: Set(), open: Set() }, from = 0
-  for stretch in reading.Reading.new(sample_lattice(sample)).stretches {
+  for stretch in sentence.stretches {
     for Placed { piece, lane } in place(stretch) {
       span = Span { start: from + piece.start, end: from + piece.end }
       if lane < 0 { sides.above.add(span) }
@@ -65,11 +65,7 @@ fn sides_of(sample: model.Sample) -> Sides {
 
 fn spans_of(detours: [Detour]) -> Set<Span> { Set.of(detours.flat_map(detour => detour.spans)) }
 
-test "detours that change the wording are above with an orange word, and harmless ones are below" {
-  seed = each(0..model.sample_count)
-  sample = each(model.sample(seed), model.shifting_sample(seed))
-  sides = sides_of(sample)
-  detours = sample.detours()
+fn expect_sides(sides: Sides, detours: [Detour]) {
   changing = detours.filter(detour => not detour.is_harmless)
   harmless = detours.filter(detour => detour.is_harmless)
 
@@ -80,6 +76,31 @@ test "detours that change the wording are above with an orange word, and harmles
   // Two that clash can't both be below, where every path has to keep the wording.
   clear = harmless.filter(detour => not harmless.any(other => detour.clashes_with(other)))
   expect sides.below.has_all(spans_of(clear).intersection(sides.open))
+}
+
+test "detours that change the wording are above with an orange word, and harmless ones are below" {
+  seed = each(0..model.sample_count)
+  sample = each(model.sample(seed), model.shifting_sample(seed))
+  sides = sides_of(reading.Reading.new(sample_lattice(sample)))
+  expect_sides(sides, sample.detours(sample.cheapest()))
+}
+
+test "the sides and the orange words follow a decision" {
+  seed = each(0..model.sample_count)
+  sample = each(model.sample(seed), model.shifting_sample(seed))
+  (_, end) = sample.stretches()[0]
+  divisions = sample.divisions_between(0, end)
+  wording = divisions[seed % divisions.size].wording()
+  choice = model.Choice {
+    source: sample.characters[..end].join(""),
+    wording,
+    line: 1,
+    character: 1,
+  }
+
+  words = sample.outcomes([choice], 1).flat_map(outcome => outcome.division.words)
+  sides = sides_of(decided(sample_lattice(sample), wording))
+  expect_sides(sides, sample.detours(model.Division { words }))
 }
 
 test "if just one word is replaced, and it isn't chosen, then just that word is orange" {
@@ -101,5 +122,6 @@ test "if just one word is replaced, and it isn't chosen, then just that word is 
 
   sample = model.Sample { characters, words, unknown_cost: 7 }
   is_chosen = sample.cheapest().words.has(words[0])
-  expect is_chosen or sides_of(sample).orange.keys() == [Span { start, end }]
+  expect is_chosen
+    or sides_of(reading.Reading.new(sample_lattice(sample))).orange.keys() == [Span { start, end }]
 }

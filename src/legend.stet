@@ -5,17 +5,24 @@ import ./measure
 
 const swatch_width = 24
 
-pub fn entries() -> List<Block> {
+pub fn entries(has_decisions: Bool) -> List<Block> {
   face = rect("face", 0, -8, swatch_width, 16, radius: 4)
   stack = rect("stack", 3, -4, swatch_width - 6, 16, radius: 4)
   mark: Html = "<path class='mark' d='M3 5H{swatch_width - 3}'/>"
-  [
-    entry("chosen", face, "cheapest division"),
+  var listed: List<Block> = [
+    entry("chosen", face, if has_decisions { "chosen division" } else { "cheapest division" }),
     entry("rewording", face, "changes the wording"),
     entry("other", face, "keeps the wording"),
     entry("chosen", "{stack}{face}", "×n divisions, one wording"),
     entry("missing loose", "{face}{mark}", "not in the dictionary"),
   ]
+
+  if has_decisions {
+    panel = rect("panel", 0, -8, swatch_width, 16, radius: 4)
+    listed.push(entry("decided", panel, "decided by you"))
+  }
+
+  listed
 }
 
 fn entry(classes: Str, swatch: Html, meaning: Str) -> Block {

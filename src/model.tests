@@ -165,9 +165,8 @@ fn Division.spans(self, from: Int) -> List<Span> {
   spans
 }
 
-// Every way to leave the cheapest division, as far as the next boundary of it that the way meets.
-pub fn Sample.detours(self) -> List<Detour> {
-  best = @cheapest()
+// Every way to leave the chosen division, as far as the next boundary of it that the way meets.
+pub fn Sample.detours(self, best: Division) -> List<Detour> {
   cuts = [0] + best.spans(0).map(span => span.end)
   var detours = List<Detour>()
   for last, to in cuts {

@@ -12,7 +12,7 @@ const margin = 32
 // Rows wrap between stretches. The page grows if a single stretch is wider than it.
 pub fn svg(sentences: [Reading], width: Int) -> Text {
   var page = Page { row_limit: width - 2 * margin, width }
-  page.add_legend()
+  page.add_legend(has_decisions: sentences.any(sentence => sentence.decided_count() > 0))
   for sentence in sentences { page.add_sentence(sentence) }
   page.finish()
 }
@@ -38,8 +38,8 @@ type Page { row_limit: Int, width: Int, bottom: Size = 20, placements: List<Plac
     every i in 0..j { @placements[i].is_before(later) }
   }
 
-fn Page.add_legend(edit self) {
-  entries = legend.entries()
+fn Page.add_legend(edit self, has_decisions: Bool) {
+  entries = legend.entries(has_decisions)
   for (from, to) in wrap(entries.map(entry => entry.width), @row_limit) {
     @add_row(entries[from..to], gap: 8)
   }
@@ -48,7 +48,8 @@ fn Page.add_legend(edit self) {
 fn Page.add_sentence(edit self, sentence: Reading) {
   open =
     sentence.stretches.count(stretch => stretch.is_open).with_noun("open stretch", "open stretches")
-  heading = "Line {sentence.line}: cost {cost.text(sentence.cost())}, {open}"
+  var heading = "Line {sentence.line}: cost {cost.text(sentence.cost())}, {open}"
+  if sentence.decided_count() > 0 { heading.add(", {sentence.decided_count()} decided") }
   shapes = label(heading, :source, "heading faint", 0, 0)
   @add_row([Block { width: measure.width(heading, :source), top: -13, bottom: 0, shapes }], gap: 40)
   @add_converted_text(sentence)
@@ -68,7 +69,8 @@ fn Page.add_converted_text(edit self, sentence: Reading) {
     var spans = List<Html>()
     for stretch in sentence.stretches[from..to] {
       text = stretch.wording.text
-      spans.push(if stretch.is_open { "<tspan class='doubtful'>{text}</tspan>" } else { "{text}" })
+      kind = if stretch.is_decided { "settled" } else { "doubtful" }
+      spans.push(if stretch.is_open { "<tspan class='{kind}'>{text}</tspan>" } else { "{text}" })
     }
 
     size = measure.Font.output.size

@@ -1,4 +1,4 @@
-import ./fixtures { lattice_of, sample_lattice }
+import ./fixtures { decided, lattice_of, sample_lattice }
 import ./model { Division, Sample }
 import ./viewer { Label, Shape }
 
@@ -19,6 +19,40 @@ test "the heading counts the open stretches, and the converted text picks them o
   drawn = picture("内存和软件，内存", "内存,記憶體,1 内,,1 存,,1 软件,軟體,1")
   expect drawn.contains(", 2 open stretches<")
   expect drawn.contains("<tspan class='doubtful'>記憶體</tspan>和軟體，<tspan class='doubtful'>")
+}
+
+fn decided_picture(width: Int) -> Text {
+  svg([decided(lattice_of("内存，内存", "内存,記憶體,1 内,內,2 存,,2"), "內存")], width)
+}
+
+test "the heading, the costs, the line and the orange word follow a decision" {
+  drawn = decided_picture(1200)
+  expect drawn.contains(">Line 1: cost 8, 2 open stretches, 1 decided<")
+  expect drawn.contains("<tspan class='settled'>內存</tspan>，<tspan class='doubtful'>記憶體<")
+  expect drawn.contains(">✓ 內存 4 (decided)<") and drawn.contains(">≠ 記憶體 -3<")
+
+  stretch = viewer.read_svg(drawn).all("open")[0]
+  outputs = ["chosen", "rewording"].map(class => {
+    stretch.all("card")
+      .filter(card => card.classes.has(class))
+      .map(card => card.only("output").text)
+  })
+
+  expect outputs == [["內", "存"], ["記憶體"]]
+}
+
+test "a decided panel has a look of its own, which the legend shows" {
+  [key, settled, undecided] =
+    viewer.read_svg(decided_picture(1200)).all("panel") else panic("the legend has a panel too")
+  expect key.style == settled.style
+  property = each("fill", "stroke", "stroke-width")
+  expect settled.style.get(property) != undecided.style.get(property)
+}
+
+test "the legend calls the line the cheapest division only if nothing is decided" {
+  expect not decided_picture(1200).contains("cheapest")
+  plain = picture("内存", "内存,記憶體,1 内,內,2 存,,2")
+  expect plain.contains(">cheapest division<") and not plain.contains("decided by")
 }
 
 test "a word isn't blamed for the change that the one before it makes" {
@@ -169,6 +203,17 @@ fn expect_nothing_hidden(page: Shape) {
 
 test "no row, panel, card or text covers another, or runs off the page" {
   expect_nothing_hidden(sample_page(each(0..page_count)))
+}
+
+test "a decided sentence keeps all of its paths, and nothing is hidden" {
+  seed = each(0..page_count)
+  sample = model.shifting_sample(seed)
+  (from, to) = sample.stretches()[0]
+  divisions = sample.divisions_between(from, to)
+  sentence = decided(sample_lattice(sample), divisions[seed % divisions.size].wording())
+  page = viewer.read_svg(svg([sentence], page_widths[seed % page_widths.size]))
+  expect Set.of(viewer.paths_in(page)[0]) == Set.of(sample.drawn_divisions().map(labels_of))
+  expect_nothing_hidden(page)
 }
 
 test "there's room for long texts and costs, deep stacks of lanes and large counts" {

@@ -119,6 +119,8 @@ pub spec fn Reading.division(self) -> [Piece] { joining.chosen_path(@stretches, 
 
 pub fn Reading.source(self) -> Text { @stretches.map(stretch => stretch.lattice.source()).join("") }
 
+pub fn Reading.decided_count(self) -> Int { @stretches.count(stretch => stretch.is_decided) }
+
 pub fn Reading.converted(self) -> Text {
   claim result.bytes == spelled_by(@division()) by { joining.chosen_path_adds_up(@stretches, 0) }
 

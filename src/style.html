@@ -9,6 +9,8 @@ text { fill: #22262b; white-space: pre; font-family: "DejaVu Sans Mono", Menlo, 
 .stack { fill: #dfe8ef; stroke: #7f9fb6 }
 .panel, .halo { fill: #f7eee2 }
 .panel { stroke: #e6d3ba }
+.decided .panel, .decided .halo { fill: #e3f2e4 }
+.decided .panel { stroke: #1d7a3e; stroke-width: 3 }
 .guide { stroke: #dcc8ad; stroke-dasharray: 2 4 }
 .changed { fill: #1f5f8b; font-weight: bold }
 .other .link, .other .face { stroke: #8a9099; stroke-width: 1.5 }
@@ -20,4 +22,5 @@ text { fill: #22262b; white-space: pre; font-family: "DejaVu Sans Mono", Menlo, 
 .loose .face { stroke: none }
 .mark { stroke: #8a6d00; stroke-width: 2; stroke-dasharray: 2 2 }
 .doubtful { fill: #a8350a; text-decoration: underline }
+.settled { fill: #1d7a3e; text-decoration: underline double }
 </style>
