@@ -12,6 +12,7 @@ import ./manuscript { Manuscript }
 import ./page
 import ./reading { Reading }
 import ./report
+import ./worksheet
 
 // Draws where word boundaries change the conversion of unspaced sentences. DICTIONARY is CSV with
 // the columns word, replacement and cost. SENTENCES has one on each line, and is standard input if
@@ -23,11 +24,14 @@ data Options {
   choices: cli.File?,
   out: cli.File?,       // save the result here instead of printing it
   text: Bool,           // write the conversion as text instead of SVG
+  worksheet: Bool,      // write the open stretches as CSV, to fill in and pass to --choices
   clean: Bool,          // write just the input, with each sentence converted
   width: Width = 1200,  // wrap rows at N pixels
   // cost of a missing character (default: the dearest word's + 1, and at least 1)
   unknown_cost: cost.Written?,
-} where not (text and clean), "give only one of --text and --clean"
+}
+  where [text, worksheet, clean].count(is_given => is_given) <= 1,
+    "give only one of --text, --worksheet and --clean"
 
 type Width = Int where it >= 1
 
@@ -95,6 +99,8 @@ fn run(options: Options) {
   if options.choices is some(file) { apply_choices(file, edit readings) }
   output = if options.text {
     readings.map(report.text).join("")
+  } else if options.worksheet {
+    worksheet.csv(readings)
   } else if options.clean {
     input.reworded(readings.map(sentence => sentence.converted()))
   } else {

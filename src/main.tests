@@ -164,7 +164,13 @@ test "--clean adds nothing to an input with no sentences" with scenarios {
 
 test "only one kind of output can be asked for" with scenarios {
   with_tool(() => {
-    refused = run_command("words in --text --clean")
+    flags = each(
+      "--text --clean",
+      "--text --worksheet",
+      "--worksheet --clean",
+      "--text --worksheet --clean",
+    )
+    refused = run_command("words in {flags}")
     expect refused.exit_code == 2
       and refused.stdout == ""
       and refused.stderr.contains("only one of")
@@ -350,5 +356,54 @@ test "the choices are never overwritten" with scenarios {
     rows = "source,wording\n"
     expect run_with(rows, "-o ./c.csv", "内存") == refusal(2, "--out is one of the inputs")
     expect read_file("c.csv") == rows
+  })
+}
+
+const ticket_input: Str =
+  "内存\n\n葛\u{e0100}说\"iPad, iPhone\"的工程序号码和内存都已经写在下面的表格里了。\n"
+
+const ticket_worksheet: Str = """
+  \u{feff}line,character,source,wording,options,context
+  1,1,内存,,記憶體 | 內存 (+6),【内存】
+  3,18,工程序号码,工程序號碼,工程序號碼 (decided) | 工程式號碼 (-1),", iPhone""的【工程序号码】和内存都已经写在下面"
+  3,24,内存,,記憶體 | 內存 (+6),"ne""的工程序号码和【内存】都已经写在下面的表格"
+
+  """
+
+test "the worksheet lists the open stretches, with the wordings that are decided" with scenarios {
+  with_tool(() => {
+    expect run_with("source,wording\n工程序号码,工程序號碼\n", "--worksheet", ticket_input)
+      == CommandResult { stdout: ticket_worksheet }
+  })
+}
+
+test "a worksheet can be passed as the choices" with scenarios {
+  with_tool(() => {
+    expect run_with(ticket_worksheet, "--text", ticket_input) == CommandResult {
+      stdout: """
+        記憶體
+          内存: 記憶體 | 內存 (+6)
+        葛\u{e0100}说"iPad, iPhone"的工程序號碼和記憶體都已经写在下面的表格里了。
+          工程序号码: 工程序號碼 (decided) | 工程式號碼 (-1)
+          内存: 記憶體 | 內存 (+6)
+          not in the dictionary: [葛\u{e0100}说"iPad, iPhone"的] [和] [都已经写在下面的表格里了。]
+
+        """,
+    }
+  })
+}
+
+test "an unedited worksheet changes no output, whatever its cells hold" with scenarios {
+  with_tool(() => {
+    odd = each(",", "\"\"", " ", "\u{feff}", "\u{0}", "\u{2028}", "\u{301}")
+    words = "word,replacement,cost\n\"\u{feff}a{odd}b\",X,1\nb,\"Y{odd}Y\",1\n"
+    source = "\u{feff}a{odd}b".replace("\"\"", "\"")
+    input = "\u{feff} {source}\r{source}\r\n\n{source}"
+    rows = "source,wording,line\n\"\u{feff}a{odd}b\",\"\u{feff}a{odd}Y{odd}Y\",1\n"
+    written = run_with(rows, "--worksheet", input, words).stdout
+    expect written.count("(decided)") == 2 and written.count("【") == 3
+
+    output = each("", "--text", "--worksheet", "--clean")
+    expect run_with(written, output, input, words) == run_with(rows, output, input, words)
   })
 }

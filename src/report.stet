@@ -18,7 +18,7 @@ pub fn text(sentence: Reading) -> Text {
 }
 
 // An open stretch's wording, and then the cheapest others.
-fn options(stretch: Stretch) -> Text {
+pub fn options(stretch: Stretch) -> Text {
   var listed = stretch.wording.text
   if stretch.is_decided { listed.add(" (decided)") }
   others = rivals.of(stretch)
