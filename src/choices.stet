@@ -1,4 +1,6 @@
 // The editor's choices: the wording that certain stretches are to have.
+part proofs/choices
+
 import csv
 import ./reading { Reading, Stretch }
 import ./sheet { Sheet }
@@ -89,8 +91,31 @@ fn read_number(cells: Sheet, column: Size?) -> Int? {
 
 // Gives each stretch the wording of the narrowest row that matches it.
 pub fn Choices.apply(self, edit sentences: List<Reading>) {
+  spec given = old sentences
+
+  claim if succeeds {
+    sentences.size == given.size
+      and every index, sentence in sentences { @settle_sentence(given[index], sentence) }
+  }
+
+  // The choices are refused just if a row is wrong, and the line that's named is such a row's.
+  claim fails == any target, row in @rows { is_wrong(target, row, given) }
+  claim if fails Invalid { line, .. } {
+    any target, row in @rows { row.line == line and is_wrong(target, row, given) }
+  }
+
   var matched = Set<Target>()
-  for edit sentence in sentences { @apply_to_sentence(edit sentence, edit matched) }
+  for index, edit sentence in sentences {
+    invariant sentences.size == given.size
+    invariant every later in index..given.size { identical(sentences[later], given[later]) }
+    invariant every done in 0..index { @settle_sentence(given[done], sentences[done]) }
+    invariant every target, row in @rows {
+      (matched.has(target) == any done in 0..index { target.is_in(given[done]) })
+        and every done in 0..index { not is_impossible_in(target, row, given[done]) }
+    }
+
+    @apply_to_sentence(edit sentence, edit matched)
+  }
 
   for target, row in @rows {
     if target.scope != :everywhere and not matched.has(target) {
@@ -100,8 +125,40 @@ pub fn Choices.apply(self, edit sentences: List<Reading>) {
 }
 
 fn Choices.apply_to_sentence(self, edit sentence: Reading, edit matched: Set<Target>) {
+  spec given = old sentence
+
+  claim if succeeds { @settle_sentence(given, sentence) }
+  claim if succeeds {
+    every target, row in @rows {
+      matched.has(target) == ((old matched).has(target) or target.is_in(given))
+        and not is_impossible_in(target, row, given)
+    }
+  }
+
+  claim if fails Invalid { line, .. } {
+    any target, row in @rows { row.line == line and is_impossible_in(target, row, given) }
+  }
+
   var character = 1
-  for edit stretch in sentence.stretches {
+  for index, edit stretch in sentence.stretches {
+    invariant sentence.line == given.line and sentence.stretches.size == given.stretches.size
+    invariant character == start_of(given, index)
+    invariant every later in index..given.stretches.size {
+      identical(sentence.stretches[later], given.stretches[later])
+    }
+
+    invariant every done in 0..index {
+      @settle(given.stretches[done], given.line, start_of(given, done), sentence.stretches[done])
+    }
+
+    invariant every target, row in @rows {
+      matched.has(target)
+          == ((old matched).has(target) or any done in 0..index { target.is_at(given, done) })
+        and every done in 0..index {
+          if target.is_at(given, done) { given.stretches[done].can_have(row.wording) }
+        }
+    }
+
     @apply_to_stretch(edit stretch, sentence.line, character, edit matched)
     character += stretch.lattice.length()
   }
@@ -114,9 +171,50 @@ fn Choices.apply_to_stretch(
   character: Int,
   edit matched: Set<Target>,
 ) {
+  spec given = old stretch
+
+  claim if succeeds { @settle(given, line, character, stretch) }
+  claim if succeeds {
+    every target, row in @rows {
+      is_match = target.matches(given, line, character)
+      matched.has(target) == ((old matched).has(target) or is_match)
+        and (not is_match or given.can_have(row.wording))
+    }
+  }
+
+  claim if fails Invalid { line: named, .. } {
+    any target, row in @rows {
+      row.line == named
+        and target.matches(given, line, character)
+        and not given.can_have(row.wording)
+    }
+  }
+
   // Every row that matches is tried, since each has to be possible. The narrowest comes last.
   source = stretch.lattice.source()
-  for scope in [Scope.everywhere, :on_line(line), :at(line, character)] {
+  spec var winner: Target? = none
+  for index, scope in [Scope.everywhere, :on_line(line), :at(line, character)] {
+    invariant identical(stretch.lattice, given.lattice) and stretch.is_open == given.is_open
+    invariant if winner is some(last) {
+      @rows.get(last) is some(row)
+        and last.matches(given, line, character)
+        and last.scope.narrowness() < index
+        and stretch.is_reworded(given, row.wording)
+    } else {
+      identical(stretch, given)
+    }
+
+    invariant every target, row in @rows {
+      if target.matches(given, line, character) and target.scope.narrowness() < index {
+        matched.has(target)
+          and given.can_have(row.wording)
+          and winner is some(last)
+          and target.scope.narrowness() <= last.scope.narrowness()
+      } else {
+        matched.has(target) == (old matched).has(target)
+      }
+    }
+
     target = Target { source, scope }
     row = @rows.get(target) else continue
     if not stretch.reword(row.wording) {
@@ -124,5 +222,6 @@ fn Choices.apply_to_stretch(
     }
 
     matched.add(target)
+    spec winner = target
   }
 }

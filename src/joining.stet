@@ -114,6 +114,15 @@ proof fn rest_is_accounted_for(whole: Lattice, stretches: [Stretch], from: Int, 
   }
 }
 
+// This holds whichever wordings the editor has picked.
+pub proof fn stretches_divide_sentence(whole: Lattice, stretches: [Stretch]) {
+  require whole.is_cut_into(stretches.map(stretch => stretch.lattice))
+  claim whole.is_division(chosen_path(stretches, 0))
+
+  cut_leaves_rest(whole, stretches, 0)
+  chosen_rest_is_path(whole, stretches, 0)
+}
+
 pub proof fn stretches_decide_sentence(whole: Lattice, stretches: [Stretch]) {
   require whole.is_cut_into(stretches.map(stretch => stretch.lattice))
   require every stretch in stretches { not stretch.is_decided }
@@ -123,7 +132,7 @@ pub proof fn stretches_decide_sentence(whole: Lattice, stretches: [Stretch]) {
   }
 
   cut_leaves_rest(whole, stretches, 0)
-  chosen_rest_is_path(whole, stretches, 0)
+  stretches_divide_sentence(whole, stretches)
   prove every path: List<Piece> {
     if whole.is_division(path) { is_accounted_for(path, stretches, 0) }
   } by {

@@ -41,6 +41,9 @@ pub fn split(text: Str) -> Manuscript {
 // The text, with another wording for each of its sentences.
 pub fn Manuscript.reworded(self, wordings: [Text]) -> Text {
   require wordings.size == @sentences.size
+  claim result
+    == range_list(0, wordings.size).map(at => @sentences[at].before + wordings[at]).join("")
+      + @ending
 
   var text = ""
   for index, sentence in @sentences {
