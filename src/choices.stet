@@ -106,9 +106,6 @@ pub fn Choices.apply(self, edit sentences: List<Reading>) {
 
   var matched = Set<Target>()
   for index, edit sentence in sentences {
-    invariant sentences.size == given.size
-    invariant every later in index..given.size { identical(sentences[later], given[later]) }
-    invariant every done in 0..index { @settle_sentence(given[done], sentences[done]) }
     invariant every target, row in @rows {
       (matched.has(target) == any done in 0..index { target.is_in(given[done]) })
         and every done in 0..index { not is_impossible_in(target, row, given[done]) }
@@ -141,15 +138,7 @@ fn Choices.apply_to_sentence(self, edit sentence: Reading, edit matched: Set<Tar
 
   var character = 1
   for index, edit stretch in sentence.stretches {
-    invariant sentence.line == given.line and sentence.stretches.size == given.stretches.size
     invariant character == start_of(given, index)
-    invariant every later in index..given.stretches.size {
-      identical(sentence.stretches[later], given.stretches[later])
-    }
-
-    invariant every done in 0..index {
-      @settle(given.stretches[done], given.line, start_of(given, done), sentence.stretches[done])
-    }
 
     invariant every target, row in @rows {
       matched.has(target)

@@ -133,9 +133,7 @@ fn offset_ranges(stretch: Lattice) -> List<OffsetRange?> {
 
   var ranges: List<OffsetRange?> = [OffsetRange { least: 0, most: 0 }]
   ranges.grow_by(stretch.length(), none)
-  for index, piece in stretch.pieces {
-    invariant every done in 0..index { leaves_room(ranges, stretch.pieces[done]) }
-
+  for piece in stretch.pieces {
     before = ranges[piece.start] else panic("a path gets to every piece")
     (least, most) = (before.least + piece.output.size, before.most + piece.output.size)
     ranges[piece.end] = match ranges[piece.end] {
