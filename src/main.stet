@@ -20,7 +20,7 @@ import ./worksheet
 data Options {
   dictionary: cli.File,
   sentences: cli.FileOrDash?,
-  // CSV with the columns source and wording, and perhaps line and character, that decides stretches
+  // decide stretches by this CSV of source and wording, and perhaps line and character
   choices: cli.File?,
   out: cli.File?,       // save the result here instead of printing it
   text: Bool,           // write the conversion as text instead of SVG
@@ -38,6 +38,7 @@ type Width = Int where it >= 1
 Options is cli.Cli {
   dictionary as "DICTIONARY",
   sentences as "SENTENCES",
+  choices as "--choices FILE",
   out as "-o --out",
   unknown_cost as "--unknown-cost COST"
 }

@@ -1,5 +1,7 @@
 #!/usr/bin/env python3
 """Runs the built program on a full-size dictionary, a book's worth of text and one huge stretch."""
+import csv
+import io
 import os
 import random
 import subprocess
@@ -9,6 +11,16 @@ from pathlib import Path
 def run(sentences, *options):
     command = [os.environ["PROGRAM"], "words.csv", *options]
     return subprocess.check_output(command, input=sentences.encode(), timeout=60).decode()
+
+
+def choose(rows):
+    with open("choices.csv", "w", encoding="utf-8", newline="") as file:
+        csv.writer(file).writerows(rows)
+    return "--choices", "choices.csv"
+
+
+def read_worksheet(text):
+    return list(csv.reader(io.StringIO(text.removeprefix("\ufeff"))))
 
 
 rng = random.Random(1)
@@ -22,9 +34,33 @@ book = "\n".join("".join(rng.choices(words, k=10)) for _ in range(3000))
 picture = run(book)
 assert ">Line 3000:" in picture and picture.endswith("</svg>\n")
 
+# Every open stretch of the book is decided, against its cheapest wording.
+header, *open_rows = read_worksheet(run(book, "--worksheet"))
+assert len(open_rows) > 1000
+for row in open_rows:
+    row[3] = row[4].split(" | ")[1].split(" ")[0]
+choices = choose([header, *open_rows])
+decided_rows = read_worksheet(run(book, "--worksheet", *choices))[1:]
+assert [row[:4] for row in decided_rows] == [row[:4] for row in open_rows]
+assert run(book, *choices).count("class='open decided'") == len(open_rows)
+
+# These replacements keep their words' lengths.
+finished = run(book, "--clean", *choices).split("\n")
+assert [len(line) for line in finished] == [len(line) for line in book.split("\n")]
+for line, character, _, wording, _, _ in open_rows:
+    assert finished[int(line) - 1].startswith(wording, int(character) - 1)
+
 laugh = "哈" * 100_000
 assert run(laugh, "--text").startswith(f"{laugh}\n  {laugh}: {laugh} | ")
 assert run(laugh).count("class='panel'") == 1
 
 # Here, ways get to one position with thousands of different lengths of the same wording.
 assert run("呵" * 100_000).count("class='panel'") == 1
+
+for source, wording in [
+    (laugh, "哈哈LOL" * 20_000),
+    ("呵" * 100_000, "呵" * 99_998),
+    # This is the worst case, since the words that halve their length could be anywhere.
+    ("呵" * 5000, "呵" * 3750),
+]:
+    assert run(source, "--clean", *choose([("source", "wording"), (source, wording)])) == wording

@@ -35,3 +35,11 @@ expect_text err 'no such file or folder'
 
 expect_exit 0 "$PROGRAM" --help
 expect_text out usage
+
+printf 'source,wording\n内存在,内存在\n' > choices
+expect_exit 0 "$PROGRAM" words in --choices choices --clean
+diff in out
+
+ln choices link
+expect_exit 2 "$PROGRAM" words in --choices choices -o link
+expect_text err '--out is one of the inputs'
