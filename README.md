@@ -30,29 +30,98 @@ A word or a replacement with a line break inside it is refused.
 | Option | |
 |-|-|
 | `-o FILE` | Save the result instead of printing it. |
+| `--choices FILE` | Decide stretches yourself, as below. It works with every output. |
 | `--text` | Write text instead of SVG. |
+| `--worksheet` | Write the open stretches as CSV, to fill in and pass to `--choices`. |
+| `--clean` | Write your input with each sentence converted, and nothing added. |
 | `--width N` | Wrap rows at N pixels. The default is 1200. |
 | `--unknown-cost COST` | What a missing character costs, even 0 or less. The default is the dearest word's cost + 1, and at least 1. |
 
-It exits with 1 for a mistake in the dictionary, 2 for a wrong option or unreadable input, and 3 if
-the result can't be written.
+Give at most one of `--text`, `--worksheet` and `--clean`. It exits with 1 for a mistake in the
+dictionary or the choices, 2 for a wrong option or unreadable input, and 3 if the result can't be
+written.
+
+## From worksheet to finished text
+
+The example's 工程序号码 wrongly becomes 工程式號碼. To mend that, first save a worksheet:
+
+    tmp/main example/dictionary.csv example/sentences.txt --worksheet -o tmp/choices.csv
+
+It has a row for each open stretch. Here are its header and its last row:
+
+    line,character,source,wording,options,context
+    4,16,工程序号码,,工程式號碼 | 工程序號碼 (+1),d打印机密文件，这个【工程序号码】已经消失。
+
+Open it in a spreadsheet or an editor, put 工程序號碼 under `wording`, and save it as UTF-8 CSV. Leave
+the rows that are right as they are.
+
+    4,16,工程序号码,工程序號碼,工程式號碼 | 工程序號碼 (+1),d打印机密文件，这个【工程序号码】已经消失。
+
+Check it in the picture, or with `--text`:
+
+    tmp/main example/dictionary.csv example/sentences.txt --choices tmp/choices.csv --text
+
+The stretch is now decided, and its other wording is cheaper by 1:
+
+      工程序号码: 工程序號碼 (decided) | 工程式號碼 (-1)
+
+Then write the finished text, which keeps your blank lines, spaces, line endings and any byte order
+mark:
+
+    tmp/main example/dictionary.csv example/sentences.txt --choices tmp/choices.csv --clean
+
+    病人體內存在病毒。
+    研究生命的軟體佔用太多記憶體。
+    他相信瘜肉會消失。
+    她用iPad列印機密文件，這個工程序號碼已經消失。
+
+### Writing choices yourself
+
+The file is read like the dictionary. It needs the columns `source` and `wording`, and may have
+`line` and `character`. A row with no wording is skipped.
+
+    source,wording,line,character
+    内存,內存,,
+    内存,記憶體,2,
+    内存,內存,2,12
+
+A row matches the stretches whose whole source is `source`: everywhere, on that line, or only at
+that character of it. The narrowest row wins. Both numbers count from 1, with blank lines and
+leading spaces. Any division's wording will do, listed or not, and the cheapest division that gives
+it is chosen. A row without a line may match nothing, so one house list can serve every chapter.
+
+There's no result, and the message names the row's line, if:
+
+- its source is empty, its line or character isn't a whole number from 1, or it has a character but
+  no line;
+- an earlier row has the same source, line and character;
+- it has a line but matches no stretch, as can happen after you edit your text;
+- it matches a stretch, open or collapsed, that can't have its wording, even if a narrower row wins.
+
+Deciding a stretch can take time and memory that grow with the square of its length, if it repeats
+one character thousands of times and a replacement changes its length. At 20,000 characters in one
+such stretch, that was 3 seconds and 2 GB.
 
 ## Reading the picture
 
 Open it in a browser that has a Chinese font. Each card is a word, with its source above its output.
+A heading gives the sentence's line in your input.
 
-- **The blue line** is the cheapest division. Blue text was replaced.
+- **The blue line** is the chosen division: the cheapest, or in a decided stretch the cheapest with
+  your wording. Blue text was replaced.
 - **A panel** is an open stretch. Detours that change the wording run above the line, with the words
   responsible in orange, and harmless ones run below it (NOTES.md has two rare exceptions). Each
   card has its cost under it.
+- **A green panel with a heavy border** is an open stretch that you've decided. Its wording is green
+  in the converted sentence too.
 - **A stack marked ×3** is a collapsed stretch, whose three divisions give the same wording.
 - **Yellow with a dotted underline** is a character that's missing from the dictionary.
 
 ## What's proved and what's tested
 
-Apart from the one on line breaks, the proofs start from a sentence and a dictionary that have been
-read. They stop at positions on the page, and cover every run that finishes, but don't rule out a
-crash.
+Apart from those on line breaks and the finished text, the proofs start from a sentence, a
+dictionary and choices that have been read. They stop at positions on the page, and cover every run
+that finishes, but don't rule out a crash.
 
 **Proved**
 
@@ -66,9 +135,16 @@ crash.
 - *Stretches.* Cutting a sentence keeps each character once and in order, and each word in its
   place. There's a cut wherever no word crosses.
 - *The choice.* Every sentence has a complete division. The chosen one covers each character once
-  and in order, and no division of the whole sentence is cheaper. The converted text and the total
-  cost are that division's.
-- *Listed words.* At the default cost of a missing character, the chosen division never passes the
+  and in order. Without choices, no division of the whole sentence is cheaper. The converted text
+  and the total cost are the chosen division's.
+- *Decisions.* An open stretch that a row matches gets exactly the wording of the narrowest such
+  row, by a real division, and no cheaper division gives it. Every other stretch stays just as it is
+  without choices. Choices that have been read are refused exactly if a row with a line matches
+  nothing, or a row matches a stretch that can't have its wording, and such a row's line is named.
+- *The finished text.* Your input is split into sentences and what lies between them with nothing
+  lost, and putting it together again changes only the sentences. Where the lines end, how they're
+  numbered, and that `--clean` puts each sentence's conversion in its place are only tested.
+- *Listed words.* At the default cost of a missing character, an undecided stretch never passes the
   whole of a word that's found through as missing characters, whatever the dictionary's costs are.
   That the command uses this cost when `--unknown-cost` is left out is only tested.
 - *Opening.* A stretch is open exactly when two of its divisions give different wording.
@@ -87,7 +163,10 @@ crash.
   check that no row, panel, card or text covers another or runs off the page.
 - Which division wins a tie, which side a detour goes on, which words are orange, the other wordings
   that are listed, and the count of a stretch's divisions.
-- Reading the dictionary (its empty rows too) and the sentences, the options, `--text`, and saving.
+- The worksheet, and that passing it back unedited changes nothing. That's tried with generated
+  choices on 3,000 small samples, and in every output with commas, quotes and other odd characters.
+- Reading the dictionary (its empty rows too), the choices and the sentences, the options, `--text`,
+  and saving.
 
 The width of text is estimated, by both the program and the tests, since your browser picks the
 fonts. An unusually wide glyph, such as Ⅷ, 〰 or an Indic conjunct in some fonts, can still run over

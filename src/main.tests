@@ -407,3 +407,23 @@ test "an unedited worksheet changes no output, whatever its cells hold" with sce
     expect run_with(written, output, input, words) == run_with(rows, output, input, words)
   })
 }
+
+const example_sentences: Str = embed "../example/sentences.txt"
+
+test "README.md's walk from the worksheet to the finished text" with scenarios {
+  with_tool(() => {
+    write_file("in", example_sentences)
+    expect run_command("words in --worksheet -o sheet") == CommandResult {}
+    written = read_file("sheet") else panic("it was saved")
+    write_file("sheet", written.replace("\n4,16,工程序号码,,", "\n4,16,工程序号码,工程序號碼,"))
+    expect run_command("words in --choices sheet --clean") == CommandResult {
+      stdout: """
+        病人體內存在病毒。
+        研究生命的軟體佔用太多記憶體。
+        他相信瘜肉會消失。
+        她用iPad列印機密文件，這個工程序號碼已經消失。
+
+        """,
+    }
+  })
+}
