@@ -99,7 +99,7 @@ There's no result, and the message names the row's line, if:
 - it matches a stretch, open or collapsed, that can't have its wording, even if a narrower row wins.
 
 Deciding a stretch can take time and memory that grow with the square of its length, if it repeats
-one character thousands of times and a replacement changes its length. At 20,000 characters in one
+itself thousands of times and a replacement changes its length. At 20,000 characters in one
 such stretch, that was 3 seconds and 2 GB.
 
 ## Reading the picture
