@@ -1,7 +1,10 @@
 # Notes
 
 ## Open questions about the spec
-None.
+- What should `--group` do with repeats that my choices treat differently, such as one 内存 that's
+  decided among forty that aren't? The ticket gives them all one row, but that has one wording and
+  matches everywhere, so passing it back would lose or spread a decision, against rule 12. For now
+  the exceptions keep their own rows, as "Other rules" says.
 
 ## Rules that must always hold
 1. Every path that I can follow in the picture covers each character of my sentence exactly once,
@@ -21,8 +24,10 @@ None.
 11. A decided stretch has exactly my wording, by a real division, and no cheaper division gives it.
     Every other stretch converts as it would without choices.
 12. Passing back an unedited worksheet, in place of any choices that made it, changes nothing in any
-    output.
+    output. That holds with `--group` too.
 13. `--clean` changes only what the chosen words replace.
+14. Filling in a shared row of the worksheet decides every stretch that it counts.
+15. A grouped worksheet's counts add up to the number of open stretches in my text.
 
 ## Other rules
 - A character passes through only where words strand it: in a gap that runs from the end of a word
@@ -62,6 +67,11 @@ None.
 - The legend only mentions decisions if the picture has one. It then calls the blue line the chosen
   division, and not the cheapest.
 - A worksheet's cells are never altered, even one that a spreadsheet would take for a formula.
+- With `--group`, a source has at most one shared row. If any of its repeats are undecided, it's for
+  those. Otherwise it's for the ones with the commonest wording, or in a tie the wording that comes
+  first. Each other repeat keeps its own row, with a count of 1.
+- A row that stands for just one stretch always has its line and character, even if the source comes
+  again.
 - An open stretch lists its three cheapest other wordings, and then … if it has more. A collapsed
   one counts its divisions up to 9999.
 - A word that's in both a harmless detour and one that changes the wording is drawn on both sides.
