@@ -4,7 +4,8 @@ import ./lattice { Piece }
 import ./model { Sample }
 
 fn rows_of(sentence: Str) -> Text {
-  rows_for(Reading.new(lattice_of(sentence, "内存,記憶體,1 内,內,1 存,,1")))
+  written = csv([Reading.new(lattice_of(sentence, "内存,記憶體,1 内,內,1 存,,1"))])
+  written.trim_prefix(csv([]))
 }
 
 expect csv([]) == "\u{feff}line,character,source,wording,options,context\n"
