@@ -25,13 +25,15 @@ data Options {
   out: cli.File?,       // save the result here instead of printing it
   text: Bool,           // write the conversion as text instead of SVG
   worksheet: Bool,      // write the open stretches as CSV, to fill in and pass to --choices
+  group: Bool,          // with --worksheet, give the repeats of a stretch one row
   clean: Bool,          // write just the input, with each sentence converted
   width: Width = 1200,  // wrap rows at N pixels
   // cost of a missing character (default: the dearest word's + 1, and at least 1)
   unknown_cost: cost.Written?,
 }
   where [text, worksheet, clean].count(is_given => is_given) <= 1,
-    "give only one of --text, --worksheet and --clean"
+    "give only one of --text, --worksheet and --clean",
+    worksheet or not group, "--group needs --worksheet"
 
 type Width = Int where it >= 1
 
@@ -101,7 +103,7 @@ fn run(options: Options) {
   output = if options.text {
     readings.map(report.text).join("")
   } else if options.worksheet {
-    worksheet.csv(readings)
+    if options.group { worksheet.grouped_csv(readings) } else { worksheet.csv(readings) }
   } else if options.clean {
     input.reworded(readings.map(sentence => sentence.converted()))
   } else {

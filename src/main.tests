@@ -408,6 +408,131 @@ test "an unedited worksheet changes no output, whatever its cells hold" with sce
   })
 }
 
+const repeated_words: Str = """
+  word,replacement,cost
+  体内,體內,3
+  体,體,5
+  内,內,4
+  内存,記憶體,3
+  存,,5
+  存在,,2.5
+  在,,2
+  占用,佔用,4
+  用,,2.5
+  软件,軟體,3
+  """
+
+fn run_on_repeats(options: Str, input: Str) -> CommandResult {
+  write_file("d.csv", repeated_words)
+  run_command("d.csv {options}", input)
+}
+
+const repeated_input: Str = "软件占用内存。\n\n内存不足。\n体内存在病毒，内存\n"
+const grouped_header: Str = "\u{feff}line,character,source,wording,options,context,count"
+
+const grouped_worksheet: Text = """
+  {grouped_header}
+  1,3,占用,,佔用 | 占用 (+4.5),软件【占用】内存。,1
+  ,,内存,,記憶體 | 內存 (+6),软件占用【内存】。,3
+  4,1,体内存在,,體內存在 | 體記憶體在 (+4.5),【体内存在】病毒，内存,1
+
+  """
+
+test "--group gives repeats one row, but not part of a longer stretch" with scenarios {
+  with_tool(() => {
+    expect run_on_repeats("--worksheet --group", repeated_input)
+      == CommandResult { stdout: grouped_worksheet }
+  })
+}
+
+test "repeats on one line share a row too, which is quoted as usual" with scenarios {
+  with_tool(() => {
+    expect run_on_repeats("--worksheet --group", "\u{feff}\"内存\",占用,占用,内存,内存\r\n")
+      == CommandResult {
+        stdout: """
+          {grouped_header}
+          ,,内存,,記憶體 | 內存 (+6),"\"\"【内存】"",占用,占用,内存",3
+          ,,占用,,佔用 | 占用 (+4.5),"\"\"内存"",【占用】,占用,内存,内存",2
+
+          """,
+      }
+  })
+}
+
+test "if nothing is open, a grouped worksheet is just its header" with scenarios {
+  with_tool(() => {
+    expect run_on_repeats("--worksheet --group", each("软件。\n软件\n", ""))
+      == CommandResult { stdout: "{grouped_header}\n" }
+  })
+}
+
+test "repeats that are decided alike share a row, with their wording" with scenarios {
+  with_tool(() => {
+    rows = "source,wording\n内存,內存\n"
+    expect run_with(rows, "--worksheet --group", "内存不足。\n占用内存。\n", repeated_words)
+      == CommandResult {
+        stdout: """
+          {grouped_header}
+          ,,内存,內存,內存 (decided) | 記憶體 (-6),【内存】不足。,2
+          2,1,占用,,佔用 | 占用 (+4.5),【占用】内存。,1
+
+          """,
+      }
+  })
+}
+
+test "filling in a shared row decides all of its stretches" with scenarios {
+  with_tool(() => {
+    filled = grouped_worksheet.replace(",,内存,,", ",,内存,內存,")
+    expect run_with(filled, "--clean", repeated_input, repeated_words)
+      == CommandResult { stdout: "軟體佔用內存。\n\n內存不足。\n體內存在病毒，內存\n" }
+  })
+}
+
+test "a repeat that's decided apart keeps its row, and its decision" with scenarios {
+  with_tool(() => {
+    input = "内存，内存\n内存\n"
+    written =
+      run_with("source,wording,line,character\n内存,記憶體,1,1\n", "--worksheet --group", input)
+    expect written == CommandResult {
+      stdout: """
+        {grouped_header}
+        1,1,内存,記憶體,記憶體 (decided) | 內存 (+6),【内存】，内存,1
+        ,,内存,,記憶體 | 內存 (+6),内存，【内存】,2
+
+        """,
+    }
+
+    expect run_with(written.stdout, "--worksheet --group", input) == written
+    expect run_with(written.stdout.replace(",,内存,,", ",,内存,內存,"), "--clean", input)
+      == CommandResult { stdout: "記憶體，內存\n內存\n" }
+  })
+}
+
+test "without --group, each repeat has a row, and there's no count" with scenarios {
+  with_tool(() => {
+    expect run_on_repeats("--worksheet", "内存，内存\n") == CommandResult {
+      stdout: """
+        \u{feff}line,character,source,wording,options,context
+        1,1,内存,,記憶體 | 內存 (+6),【内存】，内存
+        1,4,内存,,記憶體 | 內存 (+6),内存，【内存】
+
+        """,
+    }
+  })
+}
+
+test "--group needs --worksheet, as the help says" with scenarios {
+  with_tool(() => {
+    refused =
+      run_on_repeats("{each("", "--text ", "--clean ", "-o saved ")}--group", "内存，内存\n")
+    expect refused.exit_code == 2 and refused.stdout == "" and read_file("saved") is none
+    expect refused.stderr.contains("--group needs --worksheet")
+    help = run_command("--help").stdout
+    expect help.lines().any(line => line.contains("--group") and line.contains("with --worksheet"))
+  })
+}
+
 const example_sentences: Str = embed "../example/sentences.txt"
 
 test "README.md's walk from the worksheet to the finished text" with scenarios {

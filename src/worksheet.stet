@@ -1,18 +1,39 @@
 // A table of the open stretches, for the editor to fill in and pass back as choices.
 import ./manuscript { byte_order_mark }
 import ./reading { Reading }
+import ./repeats
 import ./report
 
 const context_length = 10
 
+// Without the mark, a spreadsheet may not take the file for UTF-8.
+const header: Text = "{byte_order_mark}line,character,source,wording,options,context"
+
 // An open stretch. Its wording is empty unless it's decided.
-data Row { line: Int, character: Int, source: Text, wording: Text, options: Text, context: Text }
+pub data Row {
+  line: Int,
+  character: Int,
+  source: Text,
+  wording: Text,
+  options: Text,
+  context: Text,
+}
 
 pub fn csv(sentences: [Reading]) -> Text {
-  // Without the mark, a spreadsheet may not take the file for UTF-8.
-  var text = "{byte_order_mark}line,character,source,wording,options,context\n"
+  var text = "{header}\n"
   for sentence in sentences {
-    for row in rows_for(sentence) { text.add("{row.cells()}\n") }
+    for row in rows_for(sentence) { text.add("{row.line},{row.character},{row.text_cells()}\n") }
+  }
+
+  text
+}
+
+// The same table, in which the repeats of a stretch share a row.
+pub fn grouped_csv(sentences: [Reading]) -> Text {
+  var text = "{header},count\n"
+  for group in repeats.grouped(sentences.flat_map(rows_for)) {
+    place = if group.is_shared() { "," } else { "{group.first.line},{group.first.character}" }
+    text.add("{place},{group.first.text_cells()},{group.count}\n")
   }
 
   text
@@ -43,9 +64,9 @@ fn rows_for(sentence: Reading) -> List<Row> {
   rows
 }
 
-fn Row.cells(self) -> Text {
-  texts: List<Str> = [@source, @wording, @options, @context]
-  "{@line},{@character},{texts.map(quoted).join(",")}"
+fn Row.text_cells(self) -> Text {
+  cells: List<Str> = [@source, @wording, @options, @context]
+  cells.map(quoted).join(",")
 }
 
 // A csv.Writer would also quote a cell that starts with U+FEFF.
