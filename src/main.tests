@@ -403,8 +403,15 @@ test "an unedited worksheet changes no output, whatever its cells hold" with sce
     written = run_with(rows, "--worksheet", input, words).stdout
     expect written.count("(decided)") == 2 and written.count("【") == 3
 
-    output = each("", "--text", "--worksheet", "--clean")
+    output = each("", "--text", "--worksheet", "--worksheet --group", "--clean")
     expect run_with(written, output, input, words) == run_with(rows, output, input, words)
+
+    // The shared row is empty in the first case, and has a wording in the second.
+    for choices in [rows.replace(",1\n", ",3\n"), rows.replace(",1\n", ",\n")] {
+      grouped = run_with(choices, "--worksheet --group", input, words).stdout
+      expect grouped.count("\n,,") == 1
+      expect run_with(grouped, output, input, words) == run_with(choices, output, input, words)
+    }
   })
 }
 
