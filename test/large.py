@@ -5,6 +5,7 @@ import io
 import os
 import random
 import subprocess
+from collections import Counter
 from pathlib import Path
 
 
@@ -49,6 +50,19 @@ finished = run(book, "--clean", *choices).split("\n")
 assert [len(line) for line in finished] == [len(line) for line in book.split("\n")]
 for line, character, _, wording, _, _ in open_rows:
     assert finished[int(line) - 1].startswith(wording, int(character) - 1)
+
+# Every stretch now comes twice, and the choices only decide those in the first copy.
+twice = f"{book}\n{book}"
+grouped_rows = read_worksheet(run(twice, "--worksheet", "--group"))[1:]
+counts = Counter(row[2] for row in open_rows)
+assert [(row[2], int(row[6])) for row in grouped_rows] == [(s, 2 * n) for s, n in counts.items()]
+expected = run(twice, "--text", *choices)
+grouped = read_worksheet(run(twice, "--worksheet", "--group", *choices))
+assert sum(int(row[6]) for row in grouped[1:]) == 2 * len(open_rows)
+assert run(twice, "--text", *choose(grouped)) == expected
+
+(shared,) = read_worksheet(run("哈哈哈，" * 100_000, "--worksheet", "--group"))[1:]
+assert shared[:4] == ["", "", "哈哈哈", ""] and shared[6] == "100000"
 
 laugh = "哈" * 100_000
 assert run(laugh, "--text").startswith(f"{laugh}\n  {laugh}: {laugh} | ")
