@@ -140,6 +140,7 @@ fn Choices.apply_to_sentence(self, edit sentence: Reading, edit matched: Set<Tar
   for index, edit stretch in sentence.stretches {
     invariant character == start_of(given, index)
 
+    // The rows that match the stretches so far have been noted, and their wordings are possible.
     invariant every target, row in @rows {
       matched.has(target)
           == ((old matched).has(target) or any done in 0..index { target.is_at(given, done) })

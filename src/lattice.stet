@@ -57,6 +57,7 @@ pub fn Lattice.new(sentence: Str, words: Dictionary, unknown_cost: Cost) -> Latt
   spec found = pieces
   is_stranded = gaps.find_stranded(characters.size, pieces)
   for start, output in characters {
+    // No word is lost, and all that's added is stranded characters.
     invariant every piece in found { pieces.has(piece) }
     invariant every piece in pieces {
       if piece.is_missing {
@@ -82,7 +83,11 @@ pub fn Lattice.new(sentence: Str, words: Dictionary, unknown_cost: Cost) -> Latt
   spec unsorted = pieces
   pieces.sort_by_int(piece => piece.start)
   prove every piece in pieces { unsorted.has(piece) }
+
+  // Sorting loses no piece,
   prove every piece in unsorted { pieces.has(piece) }
+
+  // so the same characters still pass through.
   prove every at in 0..characters.size { passes_through(pieces, at) == is_stranded[at] }
   proof gaps.filling_leaves_no_dead_end(characters.size, found, pieces)
   proof gaps.order_is_ignored(characters.size, found, pieces.filter(piece => not piece.is_missing))

@@ -132,7 +132,6 @@ proof fn card_is_linked(drawn: Drawn, card: Card) {
 
   claim drawn.layout.is_linked(card)
 
-  placed_piece_has_card(drawn, card.piece, card.y.sign())
   prove detours.is_connected(drawn.stretch, side, card.piece)
   detours.middle_is_reached(drawn.stretch, card.piece.start)
   prove every piece in side { drawn.card_of(piece, card.y.sign()) is not none } by {
