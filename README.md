@@ -33,6 +33,7 @@ A word or a replacement with a line break inside it is refused.
 | `--choices FILE` | Decide stretches yourself, as below. It works with every output. |
 | `--text` | Write text instead of SVG. |
 | `--worksheet` | Write the open stretches as CSV, to fill in and pass to `--choices`. |
+| `--group` | Give the repeats of a stretch one row of the worksheet. It needs `--worksheet`. |
 | `--clean` | Write your input with each sentence converted, and nothing added. |
 | `--width N` | Wrap rows at N pixels. The default is 1200. |
 | `--unknown-cost COST` | What a missing character costs, even 0 or less. The default is the dearest word's cost + 1, and at least 1. |
@@ -74,6 +75,25 @@ mark:
     研究生命的軟體佔用太多記憶體。
     他相信瘜肉會消失。
     她用iPad列印機密文件，這個工程序號碼已經消失。
+
+### Filling in repeats once
+
+With `--group`, the repeats of an open stretch share a row, and a last column says how many
+stretches each row stands for:
+
+    printf '内存不足。\n占用内存。\n' | tmp/main example/dictionary.csv --worksheet --group
+
+    line,character,source,wording,options,context,count
+    ,,内存,,記憶體 | 內存 (+6),【内存】不足。,2
+    2,1,占用,,佔用 | 占用 (+4.5),【占用】内存。,1
+
+A shared row has no line or character, so filling it in decides all the stretches that it counts. It
+stands where the first of them would, and has that one's context. Part of a longer stretch isn't a
+repeat. Pass the file to `--choices` as it is.
+
+If your choices already treat some repeats differently, the exceptions keep their own rows, so that
+no decision is lost or spread. The shared row is then for the undecided repeats, or if there are
+none, for those with the commonest wording.
 
 ### Writing choices yourself
 
@@ -144,6 +164,10 @@ that finishes, but don't rule out a crash.
 - *The finished text.* Your input is split into sentences and what lies between them with nothing
   lost, and putting it together again changes only the sentences. Where the lines end, how they're
   numbered, and that `--clean` puts each sentence's conversion in its place are only tested.
+- *Grouping.* Given the worksheet's rows, grouping leaves none out and changes no wording, and the
+  counts add up to the number of rows. A shared row counts just those with its source and wording.
+  Any other row for that source isn't shared, and has a different wording that isn't empty. Repeats
+  that all agree get one row. Listing the open stretches, and writing the rows, are only tested.
 - *Listed words.* At the default cost of a missing character, an undecided stretch never passes the
   whole of a word that's found through as missing characters, whatever the dictionary's costs are.
   That the command uses this cost when `--unknown-cost` is left out is only tested.
@@ -165,6 +189,8 @@ that finishes, but don't rule out a crash.
   that are listed, and the count of a stretch's divisions.
 - The worksheet, and that passing it back unedited changes nothing. That's tried with generated
   choices on 3,000 small samples, and in every output with commas, quotes and other odd characters.
+- The same for a grouped worksheet, as well as the order of its rows, which wording is shared, and
+  that filling in a row decides the stretches that it counts and no others.
 - Reading the dictionary (its empty rows too), the choices and the sentences, the options, `--text`,
   and saving.
 
