@@ -85,7 +85,7 @@ stretches each row stands for:
 
     line,character,source,wording,options,context,count
     ,,内存,,記憶體 | 內存 (+6),【内存】不足。,2
-    2,1,占用,,佔用 | 占用 (+4.5),【占用】内存。,1
+    2,1,占用,,佔用 | 占用 (+5.5),【占用】内存。,1
 
 A shared row has no line or character, so filling it in decides all the stretches that it counts. It
 stands where the first of them would, and has that one's context. Part of a longer stretch isn't a

@@ -84,10 +84,10 @@ pub fn Lattice.new(sentence: Str, words: Dictionary, unknown_cost: Cost) -> Latt
   pieces.sort_by_int(piece => piece.start)
   prove every piece in pieces { unsorted.has(piece) }
 
-  // Sorting loses no piece,
+  // Sorting loses no piece.
   prove every piece in unsorted { pieces.has(piece) }
 
-  // so the same characters still pass through.
+  // So the same characters still pass through.
   prove every at in 0..characters.size { passes_through(pieces, at) == is_stranded[at] }
   proof gaps.filling_leaves_no_dead_end(characters.size, found, pieces)
   proof gaps.order_is_ignored(characters.size, found, pieces.filter(piece => not piece.is_missing))
