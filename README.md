@@ -139,45 +139,47 @@ A heading gives the sentence's line in your input.
 
 ## What's proved and what's tested
 
-Apart from those on line breaks and the finished text, the proofs start from a sentence, a
-dictionary and choices that have been read. They stop at positions on the page, and cover every run
-that finishes, but don't rule out a crash.
+Each rule below is proved of one step of the work, on every run that finishes. The proofs don't rule
+out a crash. Reading your files and options, passing each step's result to the next, and writing the
+output are only tested, except where a rule says otherwise.
 
 **Proved**
 
-- *Line breaks.* No word or replacement of a dictionary that's accepted holds a line feed or a
-  carriage return. Which dictionaries are accepted is only tested.
+- *Line breaks.* If a dictionary is accepted, none of its words or replacements holds a line feed or
+  a carriage return.
 - *Words.* Each word that's found is in the dictionary, with its replacement and its cost. None is
-  overlooked, provided that a word has as many characters alone as it has in the sentence. That
-  proviso is only tested, on flags, joined emoji and other hard cases.
-- *Missing characters.* A character passes through just where the words leave it in a gap, as
-  NOTES.md defines one, and it's unchanged.
+  overlooked, as long as your text and your words are split into characters in the same way. That
+  splitting is only tested, on flags, joined emoji and other hard cases.
+- *Missing characters.* A character can pass through only in a gap between words, as NOTES.md
+  defines one, and always can there. It comes through unchanged.
 - *Stretches.* Cutting a sentence keeps each character once and in order, and each word in its
   place. There's a cut wherever no word crosses.
-- *The choice.* Every sentence has a complete division. The chosen one covers each character once
-  and in order. Without choices, no division of the whole sentence is cheaper. The converted text
-  and the total cost are the chosen division's.
+- *Opening.* A stretch is open exactly when two of its divisions give different wording.
+- *The chosen division.* Every sentence has one, and it covers each character once and in order.
+  Without choices, no division of the whole sentence is cheaper. The converted text and the total
+  cost are the chosen division's.
+- *Listed words.* At the default cost of a missing character, an undecided stretch never passes a
+  whole word that's found through as missing characters, whatever the dictionary's costs are.
 - *Decisions.* An open stretch that a row matches gets exactly the wording of the narrowest such
   row, by a real division, and no cheaper division gives it. Every other stretch stays just as it is
-  without choices. Choices that have been read are refused exactly if a row with a line matches
-  nothing, or a row matches a stretch that can't have its wording, and such a row's line is named.
+  without choices.
+- *Refusing choices.* Once they've been read, choices are refused for just two reasons, and always
+  for those: a row with a line matches nothing, or a row matches a stretch that can't have its
+  wording. The line that's named is such a row's.
 - *The finished text.* Your input is split into sentences and what lies between them with nothing
-  lost, and putting it together again changes only the sentences. Where the lines end, how they're
-  numbered, and that `--clean` puts each sentence's conversion in its place are only tested.
-- *Grouping.* Given the worksheet's rows, grouping leaves none out and changes no wording, and the
-  counts add up to the number of rows. A shared row counts just those with its source and wording.
-  Any other row for that source isn't shared, and has a different wording that isn't empty. Repeats
-  that all agree get one row. Listing the open stretches, and writing the rows, are only tested.
-- *Listed words.* At the default cost of a missing character, an undecided stretch never passes the
-  whole of a word that's found through as missing characters, whatever the dictionary's costs are.
-  That the command uses this cost when `--unknown-cost` is left out is only tested.
-- *Opening.* A stretch is open exactly when two of its divisions give different wording.
+  lost, and putting it together again changes only the sentences. That every line that isn't blank
+  is taken as a sentence, with the right number, is only tested.
+- *Grouping.* Each row of the plain worksheet is counted once in the grouped one, and keeps its
+  wording. Repeats that all have the same wording, or are all undecided, get one row. A shared row
+  counts just the repeats with its wording, and any other repeat has its own row, with a different
+  wording filled in. That repeats still share a row when there are such exceptions is only tested.
 - *A stretch's layout.* Every path through its cards is a division, and none comes to a dead end.
   The middle line is the chosen division, and an open stretch has a path for every other. No two
   cards overlap.
-- *The page's layout.* Wrapping keeps each item once and in order, and only a row with a single item
-  can be too wide. The spaces set aside for stretches, headings and lines of text don't overlap, and
-  are within the page. That each drawing stays in its space is only tested.
+- *The page's layout.* The spaces set aside for stretches, headings and lines of text don't overlap,
+  and are within the page. Splitting a sentence into rows keeps each stretch once and in order. It's
+  only tested that every sentence and row is then put on the page, that rows fit `--width`, and that
+  each drawing stays in its space.
 
 **Only tested**
 
@@ -187,12 +189,15 @@ that finishes, but don't rule out a crash.
   check that no row, panel, card or text covers another or runs off the page.
 - Which division wins a tie, which side a detour goes on, which words are orange, the other wordings
   that are listed, and the count of a stretch's divisions.
-- The worksheet, and that passing it back unedited changes nothing. That's tried with generated
-  choices on 3,000 small samples, and in every output with commas, quotes and other odd characters.
+- That the worksheet has a row for each open stretch, and that passing it back unedited changes
+  nothing. That's tried with generated choices on 3,000 small samples, and in every output with
+  commas, quotes and other odd characters.
 - The same for a grouped worksheet, as well as the order of its rows, which wording is shared, and
   that filling in a row decides the stretches that it counts and no others.
-- Reading the dictionary (its empty rows too), the choices and the sentences, the options, `--text`,
-  and saving.
+- Reading the dictionary (its empty rows too), the choices, the sentences and the options.
+- That the command uses the default cost when `--unknown-cost` is left out, and that `--clean` puts
+  each sentence's conversion in its place.
+- `--text`, and saving.
 
 The width of text is estimated, by both the program and the tests, since your browser picks the
 fonts. An unusually wide glyph, such as Ⅷ, 〰 or an Indic conjunct in some fonts, can still run over
