@@ -69,3 +69,57 @@ README.md or NOTES.md names or allows each of these. I tried them all, and each 
   was slow: words of 300 different lengths on a line of 200,000 characters took 53 seconds.
 - A picture with tangled, decided and wrapped stretches, in Chromium. I had no Chinese font, so I
   saw the layout but not how real glyphs fit their cards.
+
+## 2027-01-08, at c485021
+
+A second look, where the review above didn't go. One minor bug, in the picture's colors. The code
+hasn't changed since that review, so its two bugs are still open.
+
+### Bugs
+
+**3. A word that changes nothing is orange if it lies between two words that do.** This is minor,
+since the text and the listed wordings are right.
+
+    printf 'word,replacement,cost\n布隆迪,蒲隆地,3\n布,,5\n隆,,5\n迪,,5\n' > words.csv
+    echo 布隆迪 | tmp/main words.csv -o burundi.svg
+    grep -c "class='card other above rewording'" burundi.svg
+
+- *Right answer:* 2. On the detour 布|隆|迪, just 布 and 迪 are orange, since the chosen 蒲隆地 has 隆
+  in the same place. README.md says that "the words responsible" are orange, and the legend says
+  that orange "changes the wording". NOTES.md's rule for two words that could be blamed doesn't
+  apply, as every word keeps its length.
+- *What it did:* 3. 隆 is orange too. If the replacement is 蒲隆迪 instead, just 布 is, rightly.
+
+### For the owner to decide
+
+README.md or NOTES.md allows each of these, and each exits with 0 and no message.
+
+- **Two stray quotes in a note column swallow the rows between them.** That's valid CSV, since other
+  columns may hold line breaks, but it's easy to type as ditto marks. Under
+  `word,replacement,cost,note`, the rows `内存,記憶體,3,"` and `硬件,硬體,3,"` lose 硬件, which
+  `--clean` then leaves unconverted. A file of choices loses decisions in the same way.
+- **A house rule stops applying when a neighbor joins its stretch.** With the example dictionary and
+  the choice `内存,內存`, 占用内存 gets 內存, but 内存在哪里 gets 記憶體, since its stretch is 内存在. It's
+  still open in the worksheet, but `--clean` doesn't show that.
+- **An invisible character disables an entry.** 内存 followed by a zero-width space (U+200B), as
+  pasted from a web page, doesn't match 内存, and isn't trimmed as a space is.
+- **A book's picture is slow to open.** For the example repeated to 10,000 characters, it's 6 MB and
+  Chromium drew it in 5 seconds. At 100,000, it's 61 MB and took 76 seconds. At 1.1 million, it's
+  690 MB, which I didn't open, and making it took 3 seconds and 1.7 GB.
+
+### What I tried
+
+- The sides and colors of 95,000 detours, read from the SVGs of 8,000 random dictionaries, half of
+  them with choices. Every path below the line kept the wording, and every detour that changed it
+  was above with an orange word. Three harmless ones were only above, as NOTES.md allows. Bug 3 came
+  up in about 1,300. In 13 others the blame was doubtful, in stretches where another word changes
+  its length, and I don't count those.
+- Saving through links, dangling links and pipes, to odd names, and from four runs at once. Signals
+  while reading or saving left the old file or the whole new one, though Ctrl-C can leave a hidden
+  temporary file until the next save.
+- A pipe that stalls for two minutes at either end, input that comes a byte at a time, a terminal,
+  closed streams, and empty, extra or misplaced arguments.
+- Files in GB18030 and UTF-16, and CSV with CR line endings, which are all refused. Also 21 ways to
+  write a cost, and passing back a worksheet with a 3.6 MB row.
+- Markup, tabs, control characters and Hebrew in a picture, in Chromium. I had no Chinese font or
+  spreadsheet either, so real glyphs and a spreadsheet's round trip are still untried.
