@@ -359,6 +359,24 @@ test "the choices are never overwritten" with scenarios {
   })
 }
 
+test "a second --choices is refused, and nothing is written" with scenarios {
+  with_tool(() => {
+    house = "source,wording\n内存,內存\n"
+    write_file("house.csv", house)
+    write_file("chapter.csv", "source,wording\n软件,軟體\n")
+    options = each(
+      "--choices house.csv --choices chapter.csv",
+      "--choices=house.csv --choices chapter.csv -o house.csv",
+    )
+    refused = run_command("words --clean {options}", input: "内存\n")
+    expect refused.exit_code == 2 and refused.stdout == ""
+    expect refused.stderr.contains("--choices can be given only once")
+    expect read_file("house.csv") == house
+    expect run_command("words --clean --choices house.csv", input: "内存\n")
+      == CommandResult { stdout: "內存\n" }
+  })
+}
+
 const ticket_input: Str =
   "内存\n\n葛\u{e0100}说\"iPad, iPhone\"的工程序号码和内存都已经写在下面的表格里了。\n"
 
