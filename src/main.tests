@@ -377,6 +377,45 @@ test "a second --choices is refused, and nothing is written" with scenarios {
   })
 }
 
+test "no file of choices that's named is ignored or overwritten" with scenarios {
+  with_tool(() => {
+    write_file("d.csv", ticket_words)
+    decisions = [("内存", "內存"), ("工程序号码", "工程序號碼")]
+    files = decisions.map(((source, wording)) => "source,wording\n{source},{wording}\n")
+    for index, rows in files { write_file("c{index}", rows) }
+
+    named = List.filled_by(each(1..=3), _ => each(0..files.size))
+    options = named.map(index => "--choices{each(" ", "=")}c{index}")
+    out = each("saved", "c{named[0]}")
+    ran = run_command(
+      "{options[0]} d.csv --clean -o {out} {options[1..].join(" ")}",
+      "内存工程序号码",
+    )
+
+    for index, rows in files { expect read_file("c{index}") == rows }
+    if named.size == 1 and out == "saved" {
+      expect ran == CommandResult {} and read_file(out)?.contains(decisions[named[0]].1) == true
+    } else {
+      expect ran.exit_code == 2 and ran.stdout == "" and read_file("saved") is none
+      expect named.size == 1 or ran.stderr.contains("--choices can be given only once")
+    }
+  })
+}
+
+test "of any other option that's repeated, the last counts" with scenarios {
+  with_tool(() => {
+    (first, last) = each(
+      ("--width 600", "--width 700"),
+      ("--unknown-cost 1", "--unknown-cost 2"),
+      ("--text", "--text"),
+      ("-o unused", "-o saved"),
+    )
+    repeated = run_command("words in {first} {last}")
+    expect repeated.exit_code == 0 and repeated == run_command("words in {last}")
+    expect read_file("unused") is none
+  })
+}
+
 const ticket_input: Str =
   "内存\n\n葛\u{e0100}说\"iPad, iPhone\"的工程序号码和内存都已经写在下面的表格里了。\n"
 
