@@ -84,5 +84,7 @@
   hidden for several lanes. It comes out in the same column.
 - A row never breaks inside a stretch. The picture grows past `--width` to hold one.
 - A control character that XML forbids is drawn as U+FFFD. `--text` leaves it as it is.
+- A second `--choices` is refused, even with the same file. Of any other repeated option, the last
+  counts.
 - `-o` is refused if it's the same file as DICTIONARY, SENTENCES or the choices, even one that's
   given as `< FILE`. A file that comes through a pipe can't be recognized.

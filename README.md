@@ -30,7 +30,7 @@ A word or a replacement with a line break inside it is refused.
 | Option | |
 |-|-|
 | `-o FILE` | Save the result instead of printing it. |
-| `--choices FILE` | Decide stretches yourself, as below. It works with every output. |
+| `--choices FILE` | Decide stretches yourself, as below. It works with every output, and can be given only once. |
 | `--text` | Write text instead of SVG. |
 | `--worksheet` | Write the open stretches as CSV, to fill in and pass to `--choices`. |
 | `--group` | Give the repeats of a stretch one row of the worksheet. It needs `--worksheet`. |

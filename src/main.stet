@@ -45,6 +45,23 @@ Options is cli.Cli {
   unknown_cost as "--unknown-cost COST"
 }
 
+// cli keeps just the last of a repeated option, and would offer a List as one that can be repeated.
+// Once it has accepted the arguments, any before `--` that looks like an option is one.
+fn read_options() -> Options {
+  options = cli.read<Options>("lattice")
+  var choices_count = 0
+  for argument in Env.args() {
+    if argument == "--" { break }
+    if argument == "--choices" or argument.starts_with("--choices=") { choices_count += 1 }
+  }
+
+  if choices_count > 1 {
+    fail cli.invalid("lattice", "--choices can be given only once")
+  }
+
+  options
+}
+
 type Failure = bad_csv(Text) | bad_input(Text) | write_failed(Text)
 
 fn mistake_in(file: cli.File, line: Int, message: Str) -> Failure {
@@ -119,7 +136,7 @@ fn report_error(exit_code: u8, message: Str) -> u8 {
 }
 
 fn main() -> u8 {
-  options = cli.read<Options>("lattice") catch e { return cli.report(e) }
+  options = read_options() catch e { return cli.report(e) }
   run(options) catch failure {
     return match failure {
       :bad_csv(message) => report_error(1, message)

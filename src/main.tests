@@ -402,6 +402,15 @@ test "no file of choices that's named is ignored or overwritten" with scenarios 
   })
 }
 
+test "a file may be named --choices" with scenarios {
+  with_tool(() => {
+    write_file("--choices", "内存")
+    write_file("c.csv", "source,wording\n内存,內存\n")
+    expect run_command("--clean --choices c.csv words -- --choices")
+      == CommandResult { stdout: "內存" }
+  })
+}
+
 test "of any other option that's repeated, the last counts" with scenarios {
   with_tool(() => {
     (first, last) = each(
