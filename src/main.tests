@@ -606,6 +606,25 @@ test "--group needs --worksheet, as the help says" with scenarios {
   })
 }
 
+fn already_exists(name: Str) -> CommandResult {
+  refusal(2, "{name} already exists: remove it or choose another name")
+}
+
+test "saving a worksheet again keeps the one that's filled in" with scenarios {
+  with_tool(() => {
+    unedited = "\u{feff}line,character,source,wording,options,context\n1,1,内存,,記憶體 | 內存 (+6),【内存】\n"
+    for _ in 0..2 {
+      expect run_on_repeats("--worksheet -o sheet.csv", "内存\n") == CommandResult {}
+      expect read_file("sheet.csv") == unedited
+    }
+
+    write_file("sheet.csv", unedited.replace("内存,,", "内存,內存,"))
+    expect run_on_repeats("--worksheet -o sheet.csv", "内存\n") == already_exists("sheet.csv")
+    expect run_on_repeats("--clean --choices sheet.csv", "内存\n")
+      == CommandResult { stdout: "內存\n" }
+  })
+}
+
 const example_sentences: Str = embed "../example/sentences.txt"
 
 test "README.md's walk from the worksheet to the finished text" with scenarios {
