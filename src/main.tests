@@ -1,5 +1,8 @@
 // These tests run the real main on a simulated machine.
-import server/scenarios { CommandResult, check_all_or_nothing, read_file, run_command, write_file }
+import server/scenarios {
+  CommandResult, check_all_or_nothing, check_concurrent, read_file, read_file_bytes, run_command,
+  write_file,
+}
 import ./viewer
 
 const example_words: Str = embed "../example/dictionary.csv"
@@ -622,6 +625,49 @@ test "saving a worksheet again keeps the one that's filled in" with scenarios {
     expect run_on_repeats("--worksheet -o sheet.csv", "内存\n") == already_exists("sheet.csv")
     expect run_on_repeats("--clean --choices sheet.csv", "内存\n")
       == CommandResult { stdout: "內存\n" }
+  })
+}
+
+test "saving a worksheet never destroys what a file held" (other: List<u8>, place: Size)
+    with scenarios {
+  with_tool(() => {
+    command = "words in --worksheet {each("", "--group")}"
+    sheet = copy run_command(command).stdout.bytes
+
+    // Some of the worksheet's bytes, or none or all of them, give way to others.
+    at = place % sheet.size
+    (from, to) =
+      each((0, sheet.size), (at, at), (at, at + 1), (at, sheet.size), (sheet.size, sheet.size))
+    held = concat([sheet[..from], other.first_items(each(0, 1, other.size)), sheet[to..]])
+    write_file("saved", held)
+
+    ran = run_command("{command} -o saved")
+    if held.is_empty() or held == sheet {
+      expect ran == CommandResult {} and read_file_bytes("saved") == sheet
+    } else {
+      expect ran == already_exists("saved") and read_file_bytes("saved") == held
+    }
+  })
+}
+
+test "nor does it destroy what another run saves at the same time" with scenarios {
+  with_tool(() => {
+    if each(false, true) { write_file("saved", "") }
+    command = "words in --worksheet -o saved"
+    check_concurrent(command, "{command} {each("", "--group")}")
+  })
+}
+
+test "whatever fails, a worksheet is saved whole or not at all" with scenarios {
+  with_tool(() => check_all_or_nothing("words in --worksheet -o saved"))
+}
+
+test "the other outputs replace what a file held" with scenarios {
+  with_tool(() => {
+    command = "words in {each("", "--text", "--clean")}"
+    write_file("saved", "an earlier result")
+    expect run_command("{command} -o saved") == CommandResult {}
+    expect read_file("saved") == run_command(command).stdout
   })
 }
 
