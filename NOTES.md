@@ -28,6 +28,7 @@
 13. `--clean` changes only what the chosen words replace.
 14. Filling in a shared row of the worksheet decides every stretch that it counts.
 15. A grouped worksheet's counts add up to the number of open stretches in my text.
+16. Saving a worksheet with `-o` never destroys what a file held.
 
 ## Other rules
 - A character passes through only where words strand it: in a gap that runs from the end of a word
@@ -88,3 +89,6 @@
   counts.
 - `-o` is refused if it's the same file as DICTIONARY, SENTENCES or the choices, even one that's
   given as `< FILE`. A file that comes through a pipe can't be recognized.
+  That refusal comes before a worksheet's "already exists", which advises removing the file.
+- A worksheet's `-o /dev/stdout` or `-o /dev/stderr` prints, even if that stream is redirected to a
+  file that isn't empty.

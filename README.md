@@ -39,8 +39,8 @@ A word or a replacement with a line break inside it is refused.
 | `--unknown-cost COST` | What a missing character costs, even 0 or less. The default is the dearest word's cost + 1, and at least 1. |
 
 Give at most one of `--text`, `--worksheet` and `--clean`. It exits with 1 for a mistake in the
-dictionary or the choices, 2 for a wrong option or unreadable input, and 3 if the result can't be
-written.
+dictionary or the choices, 2 for a wrong option, unreadable input or a file that `-o` mustn't
+replace, and 3 if the result can't be written.
 
 ## From worksheet to finished text
 
@@ -48,7 +48,11 @@ The example's 工程序号码 wrongly becomes 工程式號碼. To mend that, fir
 
     tmp/main example/dictionary.csv example/sentences.txt --worksheet -o tmp/choices.csv
 
-It has a row for each open stretch. Here are its header and its last row:
+A worksheet only replaces a file that's empty or already holds exactly the same bytes, so running
+that again can't wipe what you've filled in. Remove the file or choose another name. **The shell's
+`>` can still wipe a worksheet,** since it empties the file before this command starts.
+
+The worksheet has a row for each open stretch. Here are its header and its last row:
 
     line,character,source,wording,options,context
     4,16,工程序号码,,工程式號碼 | 工程序號碼 (+1),d打印机密文件，这个【工程序号码】已经消失。
@@ -197,7 +201,9 @@ output are only tested, except where a rule says otherwise.
 - Reading the dictionary (its empty rows too), the choices, the sentences and the options.
 - That the command uses the default cost when `--unknown-cost` is left out, and that `--clean` puts
   each sentence's conversion in its place.
-- `--text`, and saving.
+- `--text`, and saving. That a worksheet spares what a file held is tried on generated contents,
+  through links, and with two runs at once. If another program writes the file in the instant before
+  it's replaced, that can still be lost.
 
 The width of text is estimated, by both the program and the tests, since your browser picks the
 fonts. An unusually wide glyph, such as Ⅷ, 〰 or an Indic conjunct in some fonts, can still run over

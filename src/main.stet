@@ -2,6 +2,7 @@
 //
 // The command: it reads the arguments and the files, and writes the result.
 import cli
+import file_details
 import io
 import system
 import ./choices
@@ -103,6 +104,35 @@ fn refuse_to_overwrite(input: Path?, out: Path?) {
   if existing?.is_same_file(from) == true { fail Failure.bad_input("--out is one of the inputs") }
 }
 
+fn is_descriptor(name: [u8]) -> Bool {
+  number = name.strip_prefix("/dev/fd/") else name.strip_prefix("/proc/self/fd/")
+  name == "/dev/stdout" or name == "/dev/stderr" or number?.parse_digits(10) is not none
+}
+
+// Whether a path names a stream that's already open, or is a link to such a name. A stream may lead
+// to a file, but io.save_or_print never replaces that.
+fn is_stream(path: Path) -> Bool {
+  if is_descriptor(path.display()) { return true }
+  file_details.metadata(path, follow: false)?.kind == :link
+    and is_descriptor(file_details.link_target(path))
+}
+
+// A worksheet may have been filled in, so it only replaces a file that has nothing to lose.
+fn save_worksheet(to: Path, sheet: Str) {
+  taken = Failure.bad_input("{to.display()} already exists: remove it or choose another name")
+  if io.stat(to) is some(existing) {
+    if existing.kind != :file or is_stream(to) { return io.save_or_print(to, add => add(sheet)) }
+
+    // This much can be told even of a file that's huge, or can't be read or replaced.
+    if existing.size != 0 and existing.size != sheet.size { fail taken }
+  }
+
+  io.update(to, f: held => {
+    if held is some(bytes) and not bytes.is_empty() and bytes != sheet.bytes { fail taken }
+    copy sheet.bytes
+  })
+}
+
 fn run(options: Options) {
   out = options.out?.path()
   refuse_to_overwrite(options.dictionary.path(), out)
@@ -127,7 +157,15 @@ fn run(options: Options) {
     page.svg(readings, options.width)
   }
 
-  io.save_or_print(out, add => add(output)) catch e { fail Failure.write_failed("{e}") }
+  {
+    if options.worksheet and out is some(to) {
+      save_worksheet(to, output)
+    } else {
+      io.save_or_print(out, add => add(output))
+    }
+  } catch io.Error(e) {
+    fail Failure.write_failed("{e}")
+  }
 }
 
 // Prints the message on standard error, with any control characters escaped, and returns the code.
