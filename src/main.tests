@@ -147,6 +147,36 @@ test "a line break may end a cell, or be anywhere in another column" with scenar
   })
 }
 
+test "spaces beside a quoted cell are dropped, in the dictionary and the choices" with scenarios {
+  with_tool(() => {
+    write_file(
+      "d.csv",
+      "word,replacement,cost\n{each("内存, \"記憶體\", 3", "内存,\"記憶體\" ,3")}\n",
+    )
+    expect run_command("d.csv --clean", input: "内存") == CommandResult { stdout: "記憶體" }
+
+    words = """
+      "word" , "replacement",\t"cost"\u{3000}, note
+      内存, "記憶體", 3, "memory, of a computer"\u{20}
+      \u{3000}"内"\t,"內" ,4, " a ""plain"" one"
+      存, "" , "5" ,
+
+      """
+    rows = "source, \"wording\" ,line\r\n \"内存\" , \"內存\", \"2\" \r\n"
+    expect run_with(rows, "--text", "内存\n内存\n", words) == CommandResult {
+      stdout: "記憶體\n  内存: 記憶體 | 內存 (+6)\n內存\n  内存: 內存 (decided) | 記憶體 (-6)\n",
+    }
+  })
+}
+
+test "other text after a closing quote is refused with its line" with scenarios {
+  with_tool(() => {
+    write_file("d.csv", "word,replacement,cost\n内, \"內\" ,4\n内存, \"記憶\" 體,3\n")
+    refused = run_command("d.csv --text", input: "内存\n")
+    expect refused.exit_code == 1 and refused.stdout == "" and refused.stderr.contains("line 3")
+  })
+}
+
 test "--clean converts each sentence, and leaves all else as it was" with scenarios {
   with_tool(() => {
     (mark, line_ending, last) = (each("", "\u{feff}"), each("\n", "\r\n"), each("", "\r", "\n \n"))
