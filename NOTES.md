@@ -29,6 +29,7 @@
 14. Filling in a shared row of the worksheet decides every stretch that it counts.
 15. A grouped worksheet's counts add up to the number of open stretches in my text.
 16. Saving a worksheet with `-o` never destroys what a file held.
+17. Spaces around a cell, quoted or not, never change the result.
 
 ## Other rules
 - A character passes through only where words strand it: in a gap that runs from the end of a word
@@ -48,7 +49,9 @@
 - Punctuation, spaces and Latin letters are characters like any other, so they're marked unless a
   word covers them. A space can only be inside a word.
 - Blank lines aren't converted or drawn, but they count in the line numbers. A line ends with LF or
-  CR LF, so a carriage return alone is a character. Spaces around a CSV cell are dropped.
+  CR LF, so a carriage return alone is a character.
+- The spaces that are dropped around a CSV cell, inside its quotes or outside them, are all of
+  Unicode's: tabs, full-width spaces and no-break spaces too.
 - A dictionary's row is empty if its cells are all empty or only spaces, full-width ones included,
   however many it has. The header is the first row that isn't, so a title above it is refused.
 - Below the header, a row with no word, replacement or cost is skipped if it has as many cells as

@@ -21,7 +21,8 @@ characters that passed through:
 Sentences go one to a line, in a file or on standard input. The dictionary is CSV, and both are
 UTF-8. An empty replacement keeps the word, and other columns are ignored. Empty rows are skipped,
 and so is a row below the header that only has text in those other columns, such as a section title.
-A word or a replacement with a line break inside it is refused.
+Spaces, tabs and full-width spaces around a cell are dropped, whether it's quoted or not. A word or
+a replacement with a line break inside it is refused.
 
     word,replacement,cost
     内存,記憶體,3
@@ -198,7 +199,8 @@ output are only tested, except where a rule says otherwise.
   commas, quotes and other odd characters.
 - The same for a grouped worksheet, as well as the order of its rows, which wording is shared, and
   that filling in a row decides the stretches that it counts and no others.
-- Reading the dictionary (its empty rows too), the choices, the sentences and the options.
+- Reading the dictionary, the choices, the sentences and the options. That includes empty rows and
+  spaces around cells.
 - That the command uses the default cost when `--unknown-cost` is left out, and that `--clean` puts
   each sentence's conversion in its place.
 - `--text`, and saving. That a worksheet spares what a file held is tried on generated contents,

@@ -3,7 +3,7 @@ part proofs/choices
 
 import csv
 import ./reading { Reading, Stretch }
-import ./sheet { Sheet }
+import ./sheet { Sheet, Tidied }
 
 // Lines and characters count from 1.
 pub type Scope = everywhere | on_line(Int) | at(line: Int, character: Int)
@@ -51,7 +51,7 @@ pub fn parse(text: Str) -> Choices {
 }
 
 fn read_rows(text: Str) -> Map<Target, Row> {
-  var cells = Sheet.new(text)
+  var cells = Sheet.new(Tidied.new(text))
   (some(source_column), some(wording_column)) = (cells.column("source"), cells.column("wording"))
     else fail Invalid { line: cells.header_line, problem: :no_header }
   (line_column, character_column) = (cells.column("line"), cells.column("character"))

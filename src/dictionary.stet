@@ -2,7 +2,7 @@
 import csv
 import unicode
 import ./cost { Cost }
-import ./sheet { Sheet }
+import ./sheet { Sheet, Tidied }
 
 pub data Entry { replacement: Text, cost: Cost, line: Int }
 
@@ -58,7 +58,7 @@ fn read_entries(text: Str) -> Map<Text, Entry> {
     every word, entry in result { is_one_line(word) and is_one_line(entry.replacement) }
   }
 
-  var rows = Sheet.new(text)
+  var rows = Sheet.new(Tidied.new(text))
   word_column = find_column(rows, "word")
   replacement_column = find_column(rows, "replacement")
   cost_column = find_column(rows, "cost")

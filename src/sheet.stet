@@ -3,12 +3,34 @@
 import csv
 import unicode
 
+// CSV with no spaces before a cell's opening quote or after its closing one, where a csv.Reader
+// would refuse them. Its lines and its mistakes are the original's. csv.repair would leave
+// full-width spaces.
+pub type Tidied { text: Text }
+
+pub fn Tidied.new(original: Str) -> Tidied {
+  // As far as the first mistake, these are outside and inside quotes by turns.
+  parts = original.split('"').list()
+  var text = ""
+  for index, part in parts {
+    if index > 0 { text.push('"') }
+    is_inside = index % 2 == 1
+    trimmed = unicode.trim_where(part, char => char.is_space() and char is not '\n' | '\r')
+
+    // Without its space, the mistake "a" "b" would read as one cell with a doubled quote.
+    would_join_quotes = trimmed.is_empty() and 0 < index < parts.size - 1
+    text.add(if is_inside or would_join_quotes { part } else { trimmed })
+  }
+
+  Tidied { text }
+}
+
 // A csv.named_reader would refuse two columns with one name, even if neither is needed.
 pub type Sheet { rows: csv.Reader, names: List<Text>, pub readonly header_line: Int }
 
 // The header is the first row that isn't empty. If there's none, the sheet has no columns.
-pub fn Sheet.new(text: Str) -> Sheet {
-  var rows = csv.reader(text, ',')
+pub fn Sheet.new(source: Tidied) -> Sheet {
+  var rows = csv.reader(source.text, ',')
   if not next_filled_row(edit rows) { return Sheet { rows, names: [], header_line: 1 } }
   names = rows.row.map(name => unicode.trim(name).lower_ascii())
   header_line = rows.line

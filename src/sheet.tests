@@ -2,7 +2,7 @@ import random
 
 // The header and then each row, with the line where it starts.
 fn read_all(text: Str) -> List<(Int, List<Text>)> {
-  var rows = Sheet.new(text), all = List<(Int, List<Text>)>()
+  var rows = Sheet.new(Tidied.new(text)), all = List<(Int, List<Text>)>()
   all.push((rows.header_line, rows.names))
   while rows.next() {
     all.push((rows.line(), List.filled_by(rows.names.size, column => rows.cell(column))))
