@@ -220,6 +220,23 @@ test "draws a picture, which grows if a stretch doesn't fit" with scenarios {
   })
 }
 
+fn sources_of(cards: [viewer.Shape]) -> List<Text> { cards.map(card => card.only("source").text) }
+
+test "a word that changes nothing isn't orange, even between two that do" with scenarios {
+  with_tool(() => {
+    (replacement, choice, orange, above) = each(
+      ("蒲隆地", "", "布|迪", "布|隆|迪"),
+      ("蒲隆迪", "", "布", "布|隆|迪"),
+      ("蒲隆地", "布隆迪,布隆迪\n", "布隆迪", "布隆迪"),
+    )
+    words = "word,replacement,cost\n布隆迪,{replacement},3\n布,,5\n隆,,5\n迪,,5\n"
+    page = viewer.read_svg(run_with("source,wording\n{choice}", "", "布隆迪\n", words).stdout)
+    cards = page.all("card").sorted_by(card => card.area.left)
+    expect sources_of(cards.filter(card => card.classes.has("rewording"))).join("|") == orange
+    expect sources_of(cards.filter(card => card.classes.has("above"))).join("|") == above
+  })
+}
+
 test "a heading gives its sentence's line, and blank lines count" with scenarios {
   with_tool(() => {
     page = viewer.read_svg(run_command("words", input: "\u{feff}\n软件\r\n \n\n内存").stdout)
