@@ -1,4 +1,5 @@
 import random
+import unicode
 import ./fixtures { decided, lattice_of, sample_lattice, spelled }
 import ./model { Detour, Span, Word }
 
@@ -80,14 +81,14 @@ fn expect_sides(sides: Sides, detours: [Detour]) {
 
 test "detours that change the wording are above with an orange word, and harmless ones are below" {
   seed = each(0..model.sample_count)
-  sample = each(model.sample(seed), model.shifting_sample(seed))
+  sample = each(model.sample(seed), model.shifting_sample(seed), model.even_sample(seed))
   sides = sides_of(reading.Reading.new(sample_lattice(sample)))
   expect_sides(sides, sample.detours(sample.cheapest()))
 }
 
 test "the sides and the orange words follow a decision" {
   seed = each(0..model.sample_count)
-  sample = each(model.sample(seed), model.shifting_sample(seed))
+  sample = each(model.sample(seed), model.shifting_sample(seed), model.even_sample(seed))
   (_, end) = sample.stretches()[0]
   divisions = sample.divisions_between(0, end)
   wording = divisions[seed % divisions.size].wording()
@@ -101,6 +102,35 @@ test "the sides and the orange words follow a decision" {
   words = sample.outcomes([choice], 1).flat_map(outcome => outcome.division.words)
   sides = sides_of(decided(sample_lattice(sample), wording))
   expect_sides(sides, sample.detours(model.Division { words }))
+}
+
+test "where no word changes its length, just those that change the wording are orange" {
+  seed = each(0..model.sample_count)
+  sample = each(model.sample(seed), model.even_sample(seed))
+  var sentence = reading.Reading.new(sample_lattice(sample))
+  is_decided = each(false, true)
+  for index, (from, to) in sample.stretches() {
+    divisions = sample.divisions_between(from, to)
+    words = divisions.flat_map(division => division.words)
+    if words.any(word => unicode.grapheme_count(word.output) != word.source.char_count()) {
+      continue
+    }
+
+    edit stretch = sentence.stretches[index]
+    if is_decided {
+      expect stretch.reword(divisions[seed % divisions.size].wording())
+    }
+
+    chosen = unicode.graphemes(stretch.wording.text).list()
+    var changing = Set<Span>()
+    for division in divisions {
+      for at, span in division.spans(0) {
+        if division.words[at].output != chosen[span.start..span.end].join("") { changing.add(span) }
+      }
+    }
+
+    expect sides_of(reading.Reading { line: 1, stretches: [stretch] }).orange == changing
+  }
 }
 
 test "if just one word is replaced, and it isn't chosen, then just that word is orange" {

@@ -52,6 +52,29 @@ pub fn shifting_sample(seed: Int) -> Sample {
   Sample { characters, words, unknown_cost: 7 }
 }
 
+// One of these starts with another, and they have different sizes in bytes.
+const replacing_characters: List<Text> = ["内", "存", "a", "内\u{e0100}"]
+
+// Here, every replacement has as many characters as its word, and often shares some with it.
+pub fn even_sample(seed: Int) -> Sample {
+  var rng = random.new(u64(seed)), words = List<Word>()
+  characters = List.filled_by(7, _ => alphabet[rng.below(alphabet.size)])
+  for _ in 0..12 {
+    spelling = characters[rng.below(characters.size)..].first_items(1 + rng.below(4))
+    source = spelling.join("")
+    replaced = spelling.map(character => {
+      if rng.below(3) > 0 { return character }
+      replacing_characters[rng.below(replacing_characters.size)]
+    })
+
+    if not words.any(word => word.source == source) {
+      words.push(Word { source, output: replaced.join(""), cost: rng.below(7) })
+    }
+  }
+
+  Sample { characters, words, unknown_cost: 7 }
+}
+
 pub fn Sample.sentence(self) -> Text { @characters.join("") }
 
 pub fn Sample.csv(self) -> Text {
@@ -154,7 +177,7 @@ pub data Span { start: Int, end: Int }
 // `offsets` has the size of the sentence's wording up to each boundary inside the detour.
 pub data Detour { spans: List<Span>, offsets: Map<Int, Int>, is_harmless: Bool }
 
-fn Division.spans(self, from: Int) -> List<Span> {
+pub fn Division.spans(self, from: Int) -> List<Span> {
   var spans = List<Span>(), start = from
   for word in @words {
     end = start + word.source.char_count()
