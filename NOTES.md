@@ -30,6 +30,7 @@
 15. A grouped worksheet's counts add up to the number of open stretches in my text.
 16. Saving a worksheet with `-o` never destroys what a file held.
 17. Spaces around a cell, quoted or not, never change the result.
+18. Where no word changes its length, the orange words are exactly those that change the wording.
 
 ## Other rules
 - A character passes through only where words strand it: in a gap that runs from the end of a word
@@ -82,8 +83,9 @@
 - Every path below the line keeps the wording. So a harmless detour may be only above if switching
   to it from another, where they meet, would drop or repeat some wording. It may also be if it runs
   through wording that repeats itself more than 16 times.
-- If either of two words could be blamed for a change, the orange one is the one whose replacement
-  has another length than it does, or failing that the later one.
+- In a stretch where some word changes its length, either of two words may be to blame for a change.
+  The orange one is then the one whose replacement has another length than it does, or failing that
+  the later one.
 - A link to an outer lane passes behind the cards in between, so in a tangled stretch it can be
   hidden for several lanes. It comes out in the same column.
 - A row never breaks inside a stretch. The picture grows past `--width` to hold one.

@@ -137,6 +137,9 @@ A heading gives the sentence's line in your input.
 - **A panel** is an open stretch. Detours that change the wording run above the line, with the words
   responsible in orange, and harmless ones run below it (NOTES.md has two rare exceptions). Each
   card has its cost under it.
+- **An orange word** changes the wording. If every word in the stretch has as many characters in its
+  output as in its source, a word is orange exactly when its output differs from the chosen wording
+  at the same characters. Where a length changes, the blame can be a guess.
 - **A green panel with a heavy border** is an open stretch that you've decided. Its wording is green
   in the converted sentence too.
 - **A stack marked ×3** is a collapsed stretch, whose three divisions give the same wording.

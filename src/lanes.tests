@@ -31,6 +31,12 @@ test "a collapsed stretch has one lane" {
   expect lanes_of("研究生命", "研究生,,2 研究,,1 生命,,1 命,,1") == ["0 研究|生命"]
 }
 
+test "a stretch with one wording is collapsed, even if its words split that into other characters" {
+  // These are halves of flags, so any two in a row are one character.
+  (a, b, c, d) = ("\u{1f1e6}", "\u{1f1e7}", "\u{1f1e8}", "\u{1f1e9}")
+  expect lanes_of("xyz", "xy,{a}{b}{c},1 z,{d},1 x,{a},5 y,{b}{c},5 yz,{b}{c}{d},5") == ["0 xy|z"]
+}
+
 test "an open stretch places every piece, and none overlaps another in its lane" {
   sample = model.sample(each(0..model.sample_count))
   for stretch in reading.Reading.new(sample_lattice(sample)).stretches.filter(one => one.is_open) {

@@ -62,7 +62,20 @@ pub fn align(stretch: Lattice, chosen: [Piece]) -> Alignment {
   align_ends(stretch, text, edit offsets, (_, _) => true)
   align_starts(stretch, text, edit offsets, _ => true)
 
-  alignment = Alignment { text, offsets }
+  var alignment = Alignment { text, offsets }
+  prove every piece in stretch.pieces {
+    if agrees { alignment.fits(piece) }
+  } by {
+    piece_is_in_place(stretch, whole, piece)
+  }
+
+  // Any blame so far is a guess, and there's no need for one if no word changes its length. A
+  // stretch with one wording keeps its offsets, since its words may split that into characters in
+  // different ways, as with the halves of a flag.
+  if not stretch.pieces.all(piece => alignment.fits(piece)) and stretch.pieces.all(keeps_length) {
+    alignment.align_characters(chosen)
+  }
+
   prove every path: List<Piece> {
     if stretch.is_division(path) and every piece in path { alignment.fits(piece) } {
       spelled_by(path) == alignment.text.bytes
@@ -71,17 +84,24 @@ pub fn align(stretch: Lattice, chosen: [Piece]) -> Alignment {
     fitting_path_spells_rest(stretch, alignment, path, 0, 0)
   }
 
-  prove every piece in stretch.pieces {
-    if agrees { alignment.fits(piece) }
-  } by {
-    piece_is_in_place(stretch, whole, piece)
-  }
-
   alignment
 }
 
 fn keeps_length(piece: Piece) -> Bool {
   unicode.grapheme_count(piece.output) == piece.end - piece.start
+}
+
+// Matches the source's characters one for one with those that the chosen pieces write.
+fn Alignment.align_characters(edit self, chosen: [Piece]) {
+  claim @offsets.size == old @offsets.size
+  claim @offsets.first() == old @offsets.first() and @offsets.last() == old @offsets.last()
+
+  characters = chosen.flat_map(piece => unicode.graphemes(piece.output).list())
+  var offset = 0
+  for at in 1..@offsets.size - 1 {
+    offset += characters[at - 1].size
+    @offsets[at] = offset
+  }
 }
 
 // Gives an offset to the end of each piece that spells what comes after its start.
