@@ -277,6 +277,22 @@ test "each mistake has a message and an exit code" with scenarios {
   })
 }
 
+test "a file that isn't UTF-8 is refused with the line of its first bad byte" with scenarios {
+  with_tool(() => {
+    sentences = concat(["内存\n\n", [u8(0xff)]])
+    write_file("in", sentences)
+    expect run_command(each("words in", "words"), input: sentences)
+      == refusal(2, "line 3: the sentences aren't UTF-8")
+
+    rows = "word,replacement,cost,note\n内存,記憶體,3,\"two\nlines\"\n"
+    write_file("d.csv", concat([rows, [u8(0xc4), 0xda], ",,1,\n"]))
+    expect run_command("d.csv") == refusal(2, "d.csv: line 4: it isn't UTF-8 text")
+
+    write_file("c.csv", concat(["source,wording\n", [u8(0xe5), 0x85]]))
+    expect run_command("words --choices c.csv") == refusal(2, "c.csv: line 2: it isn't UTF-8 text")
+  })
+}
+
 test "the help gives the default cost of a missing character" with scenarios {
   with_tool(() => {
     expect run_command("--help").stdout.contains("the dearest word's + 1, and at least 1")
