@@ -1,4 +1,5 @@
 // These tests run the real main on a simulated machine.
+import random
 import server/scenarios {
   CommandResult, check_all_or_nothing, check_concurrent, read_file, read_file_bytes, run_command,
   write_file,
@@ -290,6 +291,45 @@ test "a file that isn't UTF-8 is refused with the line of its first bad byte" wi
 
     write_file("c.csv", concat(["source,wording\n", [u8(0xe5), 0x85]]))
     expect run_command("words --choices c.csv") == refusal(2, "c.csv: line 2: it isn't UTF-8 text")
+  })
+}
+
+const good_parts: List<Text> = [
+  "\n",
+  "\r\n",
+  "\r",
+  "\"",
+  "\u{feff}",
+  "\u{2028}",
+  "\u{fffd}",
+  "内",
+  "𠮷",
+]
+
+// A stray byte or two, characters that are cut short, one that's too long, and a surrogate.
+const bad_parts: List<List<u8>> = [
+  [0xff],
+  [0x80],
+  [0xc4, 0xda],
+  [0xe5],
+  [0xf0, 0xa0, 0xae],
+  [0xc0, 0x8a],
+  [0xed, 0xa0, 0x80],
+]
+
+test "in every input, the first bad byte's line is counted by line feeds alone" with scenarios {
+  with_tool(() => {
+    var rng = random.new(u64(each(0..20)))
+    parts = List.filled_by(rng.below(12), _ => good_parts[rng.below(good_parts.size)])
+    line = 1 + parts.count(part => part.ends_with("\n"))
+    bad = each(bad_parts)
+    input = concat([parts.join(""), bad, if rng.below(2) == 0 { [] } else { concat(["\n", bad]) }])
+    write_file("bad", input)
+
+    command = each("bad in", "words bad", "words", "words in --choices bad")
+    refused = run_command("{command} -o saved", input)
+    expect refused.exit_code == 2 and refused.stderr.contains(" line {line}: ")
+    expect read_file("saved") is none
   })
 }
 
