@@ -61,6 +61,8 @@
   space, and other columns may hold them anywhere.
 - A row that's refused for a line break is named by the line where it starts. Skipped rows count in
   the line numbers of all messages.
+- A bad byte's line is counted from 1 by line feeds, with blank lines and those inside quoted cells.
+  A character that's cut short at the end of a file is bad.
 - A cost may be negative, and has at most six decimal places. One with more is refused.
 - A row of choices with an empty wording is skipped before its other cells are looked at, so it
   never repeats another row. It still needs as many cells as the header.

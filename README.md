@@ -41,7 +41,8 @@ a replacement with a line break inside it is refused.
 
 Give at most one of `--text`, `--worksheet` and `--clean`. It exits with 1 for a mistake in the
 dictionary or the choices, 2 for a wrong option, unreadable input or a file that `-o` mustn't
-replace, and 3 if the result can't be written.
+replace, and 3 if the result can't be written. If an input isn't UTF-8, the message gives the line
+of its first bad byte.
 
 ## From worksheet to finished text
 

@@ -69,13 +69,24 @@ fn mistake_in(file: cli.File, line: Int, message: Str) -> Failure {
   :bad_csv("{file.text()}: line {line}: {message}")
 }
 
+fn first_bad_line(bytes: [u8]) -> Int {
+  at = bytes.find_invalid_utf8() else panic("these bytes aren't UTF-8")
+  1 + bytes[..at].count(byte => byte == '\n')
+}
+
+fn read_csv(file: cli.File) -> Text {
+  bytes = io.read(file.path()) catch e { fail Failure.bad_input("{e}") }
+  bytes.utf8()
+    else fail Failure.bad_input("{file.text()}: line {first_bad_line(bytes)}: it isn't UTF-8 text")
+}
+
 fn read_dictionary(file: cli.File) -> Dictionary {
-  text = io.read_text(file.path()) catch e { fail Failure.bad_input("{e}") }
+  text = read_csv(file)
   dictionary.parse(text) catch e { fail mistake_in(file, e.line, e.problem.message()) }
 }
 
 fn apply_choices(file: cli.File, edit readings: List<Reading>) {
-  text = io.read_text(file.path()) catch e { fail Failure.bad_input("{e}") }
+  text = read_csv(file)
   choices.parse(text).apply(edit readings) catch e {
     fail mistake_in(file, e.line, e.problem.message())
   }
@@ -83,7 +94,8 @@ fn apply_choices(file: cli.File, edit readings: List<Reading>) {
 
 fn read_sentences(path: Path?) -> Manuscript {
   bytes = io.reader_or_stdin(path).read_all() catch e { fail Failure.bad_input("{e}") }
-  text = bytes.utf8() else fail Failure.bad_input("the sentences aren't UTF-8")
+  text = bytes.utf8()
+    else fail Failure.bad_input("line {first_bad_line(bytes)}: the sentences aren't UTF-8")
   manuscript.split(text)
 }
 

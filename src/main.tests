@@ -272,7 +272,7 @@ test "each mistake has a message and an exit code" with scenarios {
     write_file("gbk", [u8(0xc4), 0xda])
     expect run_command("twice in") == refusal(1, "twice: line 3: this word is already on line 2")
     expect run_command("words x") == refusal(2, "\"x\": no such file or folder")
-    expect run_command("words gbk") == refusal(2, "the sentences aren't UTF-8")
+    expect run_command("words gbk") == refusal(2, "line 1: the sentences aren't UTF-8")
     expect run_command("words in --unknown-cost dear").exit_code == 2
     expect run_command("words in -o no/folder").exit_code == 3
   })
