@@ -1,10 +1,7 @@
 # Notes
 
 ## Open questions about the spec
-- What should `--group` do with repeats that my choices treat differently, such as one 内存 that's
-  decided among forty that aren't? The ticket gives them all one row, but that has one wording and
-  matches everywhere, so passing it back would lose or spread a decision, against rule 12. For now
-  the exceptions keep their own rows, as "Other rules" says.
+None.
 
 ## Rules that must always hold
 1. Every path that I can follow in the picture covers each character of my sentence exactly once,

@@ -28,6 +28,10 @@ a replacement with a line break inside it is refused.
     内存,記憶體,3
     存在,,2.5
 
+**Two stray quotes in a note column swallow the rows between them,** with no message, here or in a
+file of choices. A cell that starts with `"` runs on to the next one, so don't use it as a ditto
+mark.
+
 | Option | |
 |-|-|
 | `-o FILE` | Save the result instead of printing it. |
@@ -115,6 +119,9 @@ A row matches the stretches whose whole source is `source`: everywhere, on that 
 that character of it. The narrowest row wins. Both numbers count from 1, with blank lines and
 leading spaces. Any division's wording will do, listed or not, and the cheapest division that gives
 it is chosen. A row without a line may match nothing, so one house list can serve every chapter.
+
+**A choice for 内存 doesn't reach the longer stretch 内存在,** which needs a row of its own. That
+stretch is still open in the worksheet, but `--clean` doesn't show it.
 
 There's no result, and the message names the row's line, if:
 
