@@ -71,6 +71,7 @@ pub fn Lattice.new(sentence: Str, words: Dictionary, unknown_cost: Cost) -> Latt
       }
     }
 
+    // Every stranded character so far has been added.
     invariant every at in 0..start {
       if is_stranded[at] { passes_through(pieces, at) }
     }

@@ -138,9 +138,7 @@ proof fn card_is_linked(drawn: Drawn, card: Card) {
     placed_piece_has_card(drawn, piece, card.y.sign())
   }
 
-  prove every piece in drawn.stretch.chosen { drawn.card_of(piece, 0) is not none } by {
-    placed_piece_has_card(drawn, piece, 0)
-  }
+  prove every piece in drawn.stretch.chosen { drawn.card_of(piece, 0) is not none }
 }
 
 proof fn middle_line_is_lane_zero(cards: [Card], placed: [Placed]) {
