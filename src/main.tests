@@ -8,11 +8,40 @@ import ./viewer
 
 const example_words: Str = embed "../example/dictionary.csv"
 
+// The machine starts with the example's dictionary in `words`, and one sentence in `in`.
 fn with_tool(scene: fn()) {
   scenarios.run(main, autostart: false, files: [("in", "病人体内存在病毒。\n")], () => {
     write_file("words", example_words)
     scene()
   })
+}
+
+const basic_words: Str = """
+  word,replacement,cost
+  工,,5
+  工程,,3
+  程序,程式,3
+  序号,序號,4
+  号,號,4
+  号码,號碼,3
+  码,碼,5
+  内存,記憶體,3
+  内,內,4
+  存,,5
+  软件,軟體,3
+  """
+
+// Runs the command with a dictionary in d.csv, and any choices in c.csv.
+fn run_on(
+  options: Str,
+  input: Str,
+  words: Str = basic_words,
+  choices: Str? = none,
+) -> CommandResult {
+  write_file("d.csv", words)
+  rows = choices else return run_command("d.csv {options}", input)
+  write_file("c.csv", rows)
+  run_command("d.csv --choices c.csv {options}", input)
 }
 
 fn refusal(exit_code: u8, message: Str) -> CommandResult {
@@ -164,7 +193,7 @@ test "spaces beside a quoted cell are dropped, in the dictionary and the choices
 
       """
     rows = "source, \"wording\" ,line\r\n \"内存\" , \"內存\", \"2\" \r\n"
-    expect run_with(rows, "--text", "内存\n内存\n", words) == CommandResult {
+    expect run_on("--text", "内存\n内存\n", words, choices: rows) == CommandResult {
       stdout: "記憶體\n  内存: 記憶體 | 內存 (+6)\n內存\n  内存: 內存 (decided) | 記憶體 (-6)\n",
     }
   })
@@ -231,7 +260,8 @@ test "a word that changes nothing isn't orange, even between two that do" with s
       ("蒲隆地", "布隆迪,布隆迪\n", "布隆迪", "布隆迪"),
     )
     words = "word,replacement,cost\n布隆迪,{replacement},3\n布,,5\n隆,,5\n迪,,5\n"
-    page = viewer.read_svg(run_with("source,wording\n{choice}", "", "布隆迪\n", words).stdout)
+    rows = "source,wording\n{choice}"
+    page = viewer.read_svg(run_on("", "布隆迪\n", words, choices: rows).stdout)
     cards = page.all("card").sorted_by(card => card.area.left)
     expect sources_of(cards.filter(card => card.classes.has("rewording"))).join("|") == orange
     expect sources_of(cards.filter(card => card.classes.has("above"))).join("|") == above
@@ -339,31 +369,10 @@ test "the help gives the default cost of a missing character" with scenarios {
   })
 }
 
-const ticket_words: Str = """
-  word,replacement,cost
-  工,,5
-  工程,,3
-  程序,程式,3
-  序号,序號,4
-  号,號,4
-  号码,號碼,3
-  码,碼,5
-  内存,記憶體,3
-  内,內,4
-  存,,5
-  软件,軟體,3
-  """
-
-fn run_with(choices: Str, options: Str, input: Str, words: Str = ticket_words) -> CommandResult {
-  write_file("d.csv", words)
-  write_file("c.csv", choices)
-  run_command("d.csv --choices c.csv {options}", input)
-}
-
 test "a house list decides the open stretches that it matches, and may match none" with scenarios {
   with_tool(() => {
     rows = "source,wording\n工程序号码,工程序號碼\n打印机密,列印機密\n软件,軟體\n内存,\n"
-    expect run_with(rows, "--text", "软件工程序号码内存。\n") == CommandResult {
+    expect run_on("--text", "软件工程序号码内存。\n", choices: rows) == CommandResult {
       stdout: """
         軟體工程序號碼記憶體。
           工程序号码: 工程序號碼 (decided) | 工程式號碼 (-1)
@@ -378,10 +387,10 @@ test "a house list decides the open stretches that it matches, and may match non
 test "the narrowest row wins, and blank lines and leading spaces count" with scenarios {
   with_tool(() => {
     rows = "wording,character,line,source,note\n內存,6,3,内存,\n內存,,,内存,house style\n,,,,\n記憶體,,3,内存,\n"
-    expect run_with(
-      rows,
+    expect run_on(
       "--clean",
       "\u{feff}内存\r\n \r\n\u{3000}\u{3000}内存，内存，内存 \n\n软件内存",
+      choices: rows,
     )
       == CommandResult {
         stdout: "\u{feff}內存\r\n \r\n\u{3000}\u{3000}記憶體，內存，記憶體 \n\n軟體內存",
@@ -392,7 +401,7 @@ test "the narrowest row wins, and blank lines and leading spaces count" with sce
 test "the byte order mark isn't a character, and a variation selector isn't either" with scenarios {
   with_tool(() => {
     rows = "source,wording,line,character\n内存,內存,1,2\n"
-    expect run_with(rows, "--clean", "\u{feff}葛\u{e0100}内存内存")
+    expect run_on("--clean", "\u{feff}葛\u{e0100}内存内存", choices: rows)
       == CommandResult { stdout: "\u{feff}葛\u{e0100}內存記憶體" }
   })
 }
@@ -401,7 +410,7 @@ test "a decision may pass a listed word through" with scenarios {
   with_tool(() => {
     words = "word,replacement,cost\n相信,,3\n相,,5\n信息,資訊,3\n息,,6\n息肉,瘜肉,6\n肉,,4\n占用,佔用,4\n用,,2.5\n"
     rows = "source,wording\n相信息肉,相信息肉\n占用,占用\n"
-    expect run_with(rows, "--text", "相信息肉\n占用\n", words) == CommandResult {
+    expect run_on("--text", "相信息肉\n占用\n", words, choices: rows) == CommandResult {
       stdout: """
         相信息肉
           相信息肉: 相信息肉 (decided) | 相信瘜肉 (-4) | 相資訊肉 (-1)
@@ -418,7 +427,8 @@ test "any division's wording will do, however far down the list it is" with scen
   with_tool(() => {
     (source, wording) = ("甲".repeat(100), "AB".repeat(30) + "BBBBB")
     words = "word,replacement,cost\n甲,A,1\n甲甲,B,3\n"
-    expect run_with("source,wording\n{source},{wording}\n", "--clean", "{source}。甲甲\n", words)
+    rows = "source,wording\n{source},{wording}\n"
+    expect run_on("--clean", "{source}。甲甲\n", words, choices: rows)
       == CommandResult { stdout: "{wording}。AA\n" }
   })
 }
@@ -428,9 +438,9 @@ test "an impossible wording is refused, even if it loses or the stretch is colla
   with_tool(() => {
     options = each("", "--clean", "-o saved")
     rows = "line,character,source,wording\n1,1,内存,記憶體\n\n,,内存,內儲\n"
-    expect run_with(rows, options, "内存\n")
+    expect run_on(options, "内存\n", choices: rows)
       == refusal(1, "c.csv: line 4: no division of 内存 gives 內儲")
-    expect run_with("source,wording\n软件,软件\n", options, "软件\n")
+    expect run_on(options, "软件\n", choices: "source,wording\n软件,软件\n")
       == refusal(1, "c.csv: line 2: no division of 软件 gives 软件")
     expect read_file("saved") is none
   })
@@ -438,19 +448,19 @@ test "an impossible wording is refused, even if it loses or the stretch is colla
 
 test "a row with a line has to match a whole stretch there" with scenarios {
   with_tool(() => {
-    expect run_with(
-      "line,source,wording\n2,内存,內存\n1,程序,程式\n",
+    expect run_on(
       "--text",
       "工程序号码\n内存\n",
+      choices: "line,source,wording\n2,内存,內存\n1,程序,程式\n",
     ) == refusal(1, "c.csv: line 3: no stretch in that place has 程序 as its whole source")
-    expect run_with("line,source,wording\n1,内存,內存\n", "--text", each("", "\n内存"))
+    expect run_on("--text", each("", "\n内存"), choices: "line,source,wording\n1,内存,內存\n")
       == refusal(1, "c.csv: line 2: no stretch in that place has 内存 as its whole source")
   })
 }
 
 test "choices that are malformed exit with 1, and unreadable ones with 2" with scenarios {
   with_tool(() => {
-    expect run_with("source,wording\n,內存\n", "", "")
+    expect run_on("", "", choices: "source,wording\n,內存\n")
       == refusal(1, "c.csv: line 2: the source is empty")
     write_file("gbk", [u8(0xc4), 0xda])
     expect run_command("words in --choices {each("gbk", "x")}").exit_code == 2
@@ -460,7 +470,7 @@ test "choices that are malformed exit with 1, and unreadable ones with 2" with s
 test "the choices are never overwritten" with scenarios {
   with_tool(() => {
     rows = "source,wording\n"
-    expect run_with(rows, "-o ./c.csv", "内存") == refusal(2, "--out is one of the inputs")
+    expect run_on("-o ./c.csv", "内存", choices: rows) == refusal(2, "--out is one of the inputs")
     expect read_file("c.csv") == rows
   })
 }
@@ -485,7 +495,7 @@ test "a second --choices is refused, and nothing is written" with scenarios {
 
 test "no file of choices that's named is ignored or overwritten" with scenarios {
   with_tool(() => {
-    write_file("d.csv", ticket_words)
+    write_file("d.csv", basic_words)
     decisions = [("内存", "內存"), ("工程序号码", "工程序號碼")]
     files = decisions.map(((source, wording)) => "source,wording\n{source},{wording}\n")
     for index, rows in files { write_file("c{index}", rows) }
@@ -531,10 +541,10 @@ test "of any other option that's repeated, the last counts" with scenarios {
   })
 }
 
-const ticket_input: Str =
+const mixed_input: Str =
   "内存\n\n葛\u{e0100}说\"iPad, iPhone\"的工程序号码和内存都已经写在下面的表格里了。\n"
 
-const ticket_worksheet: Str = """
+const mixed_worksheet: Str = """
   \u{feff}line,character,source,wording,options,context
   1,1,内存,,記憶體 | 內存 (+6),【内存】
   3,18,工程序号码,工程序號碼,工程序號碼 (decided) | 工程式號碼 (-1),", iPhone""的【工程序号码】和内存都已经写在下面"
@@ -544,14 +554,14 @@ const ticket_worksheet: Str = """
 
 test "the worksheet lists the open stretches, with the wordings that are decided" with scenarios {
   with_tool(() => {
-    expect run_with("source,wording\n工程序号码,工程序號碼\n", "--worksheet", ticket_input)
-      == CommandResult { stdout: ticket_worksheet }
+    expect run_on("--worksheet", mixed_input, choices: "source,wording\n工程序号码,工程序號碼\n")
+      == CommandResult { stdout: mixed_worksheet }
   })
 }
 
 test "a worksheet can be passed as the choices" with scenarios {
   with_tool(() => {
-    expect run_with(ticket_worksheet, "--text", ticket_input) == CommandResult {
+    expect run_on("--text", mixed_input, choices: mixed_worksheet) == CommandResult {
       stdout: """
         記憶體
           内存: 記憶體 | 內存 (+6)
@@ -572,17 +582,18 @@ test "an unedited worksheet changes no output, whatever its cells hold" with sce
     source = "\u{feff}a{odd}b".replace("\"\"", "\"")
     input = "\u{feff} {source}\r{source}\r\n\n{source}"
     rows = "source,wording,line\n\"\u{feff}a{odd}b\",\"\u{feff}a{odd}Y{odd}Y\",1\n"
-    written = run_with(rows, "--worksheet", input, words).stdout
+    written = run_on("--worksheet", input, words, choices: rows).stdout
     expect written.count("(decided)") == 2 and written.count("【") == 3
 
     output = each("", "--text", "--worksheet", "--worksheet --group", "--clean")
-    expect run_with(written, output, input, words) == run_with(rows, output, input, words)
+    expect run_on(output, input, words, choices: written)
+      == run_on(output, input, words, choices: rows)
 
     // The shared row is empty in the first case, and has a wording in the second.
     for choices in [rows.replace(",1\n", ",3\n"), rows.replace(",1\n", ",\n")] {
-      grouped = run_with(choices, "--worksheet --group", input, words).stdout
+      grouped = run_on("--worksheet --group", input, words, choices).stdout
       expect grouped.count("\n,,") == 1
-      expect run_with(grouped, output, input, words) == run_with(choices, output, input, words)
+      expect run_on(output, input, words, choices: grouped) == run_on(output, input, words, choices)
     }
   })
 }
@@ -601,11 +612,6 @@ const repeated_words: Str = """
   软件,軟體,3
   """
 
-fn run_on_repeats(options: Str, input: Str) -> CommandResult {
-  write_file("d.csv", repeated_words)
-  run_command("d.csv {options}", input)
-}
-
 const repeated_input: Str = "软件占用内存。\n\n内存不足。\n体内存在病毒，内存\n"
 const grouped_header: Str = "\u{feff}line,character,source,wording,options,context,count"
 
@@ -619,14 +625,14 @@ const grouped_worksheet: Text = """
 
 test "--group gives repeats one row, but not part of a longer stretch" with scenarios {
   with_tool(() => {
-    expect run_on_repeats("--worksheet --group", repeated_input)
+    expect run_on("--worksheet --group", repeated_input, repeated_words)
       == CommandResult { stdout: grouped_worksheet }
   })
 }
 
 test "repeats on one line share a row too, which is quoted as usual" with scenarios {
   with_tool(() => {
-    expect run_on_repeats("--worksheet --group", "\u{feff}\"内存\",占用,占用,内存,内存\r\n")
+    expect run_on("--worksheet --group", "\u{feff}\"内存\",占用,占用,内存,内存\r\n", repeated_words)
       == CommandResult {
         stdout: """
           {grouped_header}
@@ -640,7 +646,7 @@ test "repeats on one line share a row too, which is quoted as usual" with scenar
 
 test "if nothing is open, a grouped worksheet is just its header" with scenarios {
   with_tool(() => {
-    expect run_on_repeats("--worksheet --group", each("软件。\n软件\n", ""))
+    expect run_on("--worksheet --group", each("软件。\n软件\n", ""), repeated_words)
       == CommandResult { stdout: "{grouped_header}\n" }
   })
 }
@@ -648,7 +654,7 @@ test "if nothing is open, a grouped worksheet is just its header" with scenarios
 test "repeats that are decided alike share a row, with their wording" with scenarios {
   with_tool(() => {
     rows = "source,wording\n内存,內存\n"
-    expect run_with(rows, "--worksheet --group", "内存不足。\n占用内存。\n", repeated_words)
+    expect run_on("--worksheet --group", "内存不足。\n占用内存。\n", repeated_words, choices: rows)
       == CommandResult {
         stdout: """
           {grouped_header}
@@ -663,7 +669,7 @@ test "repeats that are decided alike share a row, with their wording" with scena
 test "filling in a shared row decides all of its stretches" with scenarios {
   with_tool(() => {
     filled = grouped_worksheet.replace(",,内存,,", ",,内存,內存,")
-    expect run_with(filled, "--clean", repeated_input, repeated_words)
+    expect run_on("--clean", repeated_input, repeated_words, choices: filled)
       == CommandResult { stdout: "軟體佔用內存。\n\n內存不足。\n體內存在病毒，內存\n" }
   })
 }
@@ -671,8 +677,8 @@ test "filling in a shared row decides all of its stretches" with scenarios {
 test "a repeat that's decided apart keeps its row, and its decision" with scenarios {
   with_tool(() => {
     input = "内存，内存\n内存\n"
-    written =
-      run_with("source,wording,line,character\n内存,記憶體,1,1\n", "--worksheet --group", input)
+    rows = "source,wording,line,character\n内存,記憶體,1,1\n"
+    written = run_on("--worksheet --group", input, choices: rows)
     expect written == CommandResult {
       stdout: """
         {grouped_header}
@@ -682,15 +688,15 @@ test "a repeat that's decided apart keeps its row, and its decision" with scenar
         """,
     }
 
-    expect run_with(written.stdout, "--worksheet --group", input) == written
-    expect run_with(written.stdout.replace(",,内存,,", ",,内存,內存,"), "--clean", input)
+    expect run_on("--worksheet --group", input, choices: written.stdout) == written
+    expect run_on("--clean", input, choices: written.stdout.replace(",,内存,,", ",,内存,內存,"))
       == CommandResult { stdout: "記憶體，內存\n內存\n" }
   })
 }
 
 test "without --group, each repeat has a row, and there's no count" with scenarios {
   with_tool(() => {
-    expect run_on_repeats("--worksheet", "内存，内存\n") == CommandResult {
+    expect run_on("--worksheet", "内存，内存\n", repeated_words) == CommandResult {
       stdout: """
         \u{feff}line,character,source,wording,options,context
         1,1,内存,,記憶體 | 內存 (+6),【内存】，内存
@@ -703,8 +709,7 @@ test "without --group, each repeat has a row, and there's no count" with scenari
 
 test "--group needs --worksheet, as the help says" with scenarios {
   with_tool(() => {
-    refused =
-      run_on_repeats("{each("", "--text ", "--clean ", "-o saved ")}--group", "内存，内存\n")
+    refused = run_on("{each("", "--text ", "--clean ", "-o saved ")}--group", "内存，内存\n")
     expect refused.exit_code == 2 and refused.stdout == "" and read_file("saved") is none
     expect refused.stderr.contains("--group needs --worksheet")
     help = run_command("--help").stdout
@@ -720,14 +725,13 @@ test "saving a worksheet again keeps the one that's filled in" with scenarios {
   with_tool(() => {
     unedited = "\u{feff}line,character,source,wording,options,context\n1,1,内存,,記憶體 | 內存 (+6),【内存】\n"
     for _ in 0..2 {
-      expect run_on_repeats("--worksheet -o sheet.csv", "内存\n") == CommandResult {}
+      expect run_on("--worksheet -o sheet.csv", "内存\n") == CommandResult {}
       expect read_file("sheet.csv") == unedited
     }
 
     write_file("sheet.csv", unedited.replace("内存,,", "内存,內存,"))
-    expect run_on_repeats("--worksheet -o sheet.csv", "内存\n") == already_exists("sheet.csv")
-    expect run_on_repeats("--clean --choices sheet.csv", "内存\n")
-      == CommandResult { stdout: "內存\n" }
+    expect run_on("--worksheet -o sheet.csv", "内存\n") == already_exists("sheet.csv")
+    expect run_on("--clean --choices sheet.csv", "内存\n") == CommandResult { stdout: "內存\n" }
   })
 }
 
