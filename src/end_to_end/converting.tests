@@ -33,6 +33,23 @@ test "--text ends a list of wordings with … only if it left some out" with sce
   })
 }
 
+test "--text lists three other wordings, from the cheapest" with scenarios {
+  with_tool(() => {
+    words = "word,replacement,cost\n甲,,1\n乙,,1\n丙,,1\n丁,,1\n甲乙,A,3\n乙丙,B,4\n丙丁,C,5\n"
+    expect run_on("--text", "甲乙丙丁\n", words) == CommandResult {
+      stdout: "甲乙丙丁\n  甲乙丙丁: 甲乙丙丁 | A丙丁 (+1) | 甲B丁 (+2) | 甲乙C (+3) | …\n",
+    }
+  })
+}
+
+test "costs add up exactly, and a tie goes to the longer word" with scenarios {
+  with_tool(() => {
+    words = "word,replacement,cost\n息肉,瘜肉,0.3\n息,,0.1\n肉,,0.2\n"
+    expect run_on("--text", "息肉\n", words)
+      == CommandResult { stdout: "瘜肉\n  息肉: 瘜肉 | 息肉 (tie)\n" }
+  })
+}
+
 test "--unknown-cost can change the choice" with scenarios {
   with_tool(() => {
     write_file("few", "word,replacement,cost\n体内,體內,3\n内存,記憶體,3\n存在,,3\n")

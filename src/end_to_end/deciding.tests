@@ -17,6 +17,14 @@ test "a house list decides the open stretches that it matches, and may match non
   })
 }
 
+test "a row doesn't reach a longer stretch that has its source in it" with scenarios {
+  with_tool(() => {
+    words = "word,replacement,cost\n内存,記憶體,3\n内,內,4\n存,,5\n存在,,2.5\n在,,2\n"
+    expect run_on("--clean", "内存，内存在\n", words, choices: "source,wording\n内存,內存\n")
+      == CommandResult { stdout: "內存，記憶體在\n" }
+  })
+}
+
 test "the narrowest row wins, and blank lines and leading spaces count" with scenarios {
   with_tool(() => {
     rows = "wording,character,line,source,note\n內存,6,3,内存,\n內存,,,内存,house style\n,,,,\n記憶體,,3,内存,\n"
@@ -53,6 +61,16 @@ test "a decision may pass a listed word through" with scenarios {
 
         """,
     }
+  })
+}
+
+test "a tie between divisions with the wording goes to the longer word" with scenarios {
+  with_tool(() => {
+    words = "word,replacement,cost\n内存,,3\n存在,,3\n内存在,內存在,1\n"
+    expect run_on("--text", "内存在\n", words, choices: "source,wording\n内存在,内存在\n")
+      == CommandResult {
+        stdout: "内存在\n  内存在: 内存在 (decided) | 內存在 (-6)\n  not in the dictionary: [在]\n",
+      }
   })
 }
 

@@ -1,4 +1,5 @@
 // The message and the exit code for each kind of mistake in an input.
+import csv
 import random
 import server/scenarios { read_file, run_command, write_file }
 import ../main { refusal, run_on, with_tool }
@@ -12,6 +13,28 @@ test "each mistake has a message and an exit code" with scenarios {
     expect run_command("words gbk") == refusal(2, "line 1: the sentences aren't UTF-8")
     expect run_command("words in --unknown-cost dear").exit_code == 2
     expect run_command("words in -o no/folder").exit_code == 3
+  })
+}
+
+test "a header is refused with the columns that it needs, or for one that's repeated"
+    with scenarios {
+  with_tool(() => {
+    repeated = csv.ErrorKind.duplicate_column.message()
+    expect run_on("", "", words: each("", "word,cost", "word,cost,cost")) == refusal(
+      1,
+      "d.csv: line 1: the first row has to name the columns word, replacement and cost",
+    )
+    expect run_on("", "", words: "word,word") == refusal(1, "d.csv: line 1: {repeated}")
+    expect run_on("", "", choices: each("", "source", "source,line,line"))
+      == refusal(1, "c.csv: line 1: the first row has to name the columns source and wording")
+    expect run_on("", "", choices: "wording,wording") == refusal(1, "c.csv: line 1: {repeated}")
+  })
+}
+
+test "a word is refused a second time, even with spaces around it" with scenarios {
+  with_tool(() => {
+    expect run_on("--text", "发\n", words: "word,replacement,cost\n发,發,1\n\n 发 ,髮,2\n")
+      == refusal(1, "d.csv: line 4: this word is already on line 2")
   })
 }
 
@@ -47,6 +70,13 @@ test "choices that are malformed exit with 1, and unreadable ones with 2" with s
       == refusal(1, "c.csv: line 2: the source is empty")
     write_file("gbk", [u8(0xc4), 0xda])
     expect run_command("words in --choices {each("gbk", "x")}").exit_code == 2
+  })
+}
+
+test "a row of choices can't have a character but no line" with scenarios {
+  with_tool(() => {
+    expect run_on("--text", "内存\n", choices: "source,wording,line,character\n内存,內存,,1\n")
+      == refusal(1, "c.csv: line 2: there's a character but no line")
   })
 }
 

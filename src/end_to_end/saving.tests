@@ -34,10 +34,12 @@ test "an input is never overwritten" with scenarios {
   })
 }
 
-test "the choices are never overwritten" with scenarios {
+test "the choices are never overwritten, and a worksheet doesn't advise removing them"
+    with scenarios {
   with_tool(() => {
-    rows = "source,wording\n"
-    expect run_on("-o ./c.csv", "内存", choices: rows) == refusal(2, "--out is one of the inputs")
+    rows = each("source,wording\n", "source,wording\n内存,內存\n")
+    expect run_on("{each("", "--worksheet ")}-o ./c.csv", "内存\n", choices: rows)
+      == refusal(2, "--out is one of the inputs")
     expect read_file("c.csv") == rows
   })
 }

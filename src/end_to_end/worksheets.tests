@@ -167,3 +167,17 @@ test "a repeat that's decided apart keeps its row, and its decision" with scenar
       == CommandResult { stdout: "記憶體，內存\n內存\n" }
   })
 }
+
+test "if all the repeats are decided, those with the commonest wording share a row" with scenarios {
+  with_tool(() => {
+    rows = "source,wording,line\n内存,記憶體,1\n内存,內存,\n"
+    expect run_on("--worksheet --group", "内存\n内存，内存\n", choices: rows) == CommandResult {
+      stdout: """
+        {grouped_header}
+        1,1,内存,記憶體,記憶體 (decided) | 內存 (+6),【内存】,1
+        ,,内存,內存,內存 (decided) | 記憶體 (-6),【内存】，内存,2
+
+        """,
+    }
+  })
+}
