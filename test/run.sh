@@ -26,10 +26,6 @@ expect_text saved '≠ 内存在 +1'
 expect_exit 0 "$PROGRAM" words < in
 diff saved out
 
-expect_exit 2 "$PROGRAM" words -o in < in
-expect_text err '--out is one of the inputs'
-printf '内存在\n' | diff - in
-
 expect_exit 2 "$PROGRAM" words missing
 expect_text err 'no such file or folder'
 
@@ -39,7 +35,3 @@ expect_text out usage
 printf 'source,wording\n内存在,内存在\n' > choices
 expect_exit 0 "$PROGRAM" words in --choices choices --clean
 diff in out
-
-ln choices link
-expect_exit 2 "$PROGRAM" words in --choices choices -o link
-expect_text err '--out is one of the inputs'

@@ -1,4 +1,4 @@
-// Saving with -o, and what it may replace.
+// Saving with -o, and what it may replace. test/saving.py tries real links, pipes and streams.
 import server/scenarios {
   CommandResult, check_all_or_nothing, check_concurrent, read_file, read_file_bytes, run_command,
   write_file,
