@@ -4,12 +4,10 @@
 import cli
 import io
 import system
-import ./choices
 import ./cost
-import ./dictionary { Dictionary }
 import ./failure { Failure }
+import ./inputs
 import ./lattice { Lattice }
-import ./manuscript { Manuscript }
 import ./page
 import ./reading { Reading }
 import ./report
@@ -64,55 +62,19 @@ fn read_options() -> Options {
   options
 }
 
-fn mistake_in(file: cli.File, line: Int, message: Str) -> Failure {
-  Failure(:bad_csv, "{file.text()}: line {line}: {message}")
-}
-
-fn first_bad_line(bytes: [u8]) -> Int {
-  at = bytes.find_invalid_utf8() else panic("these bytes aren't UTF-8")
-  1 + bytes[..at].count(byte => byte == '\n')
-}
-
-fn read_csv(file: cli.File) -> Text {
-  bytes = io.read(file.path()) catch e { fail Failure(:unreadable_input, "{e}") }
-  bytes.utf8() else fail Failure(
-    :unreadable_input,
-    "{file.text()}: line {first_bad_line(bytes)}: it isn't UTF-8 text",
-  )
-}
-
-fn read_dictionary(file: cli.File) -> Dictionary {
-  text = read_csv(file)
-  dictionary.parse(text) catch e { fail mistake_in(file, e.line, e.problem.message()) }
-}
-
-fn apply_choices(file: cli.File, edit readings: List<Reading>) {
-  text = read_csv(file)
-  choices.parse(text).apply(edit readings) catch e {
-    fail mistake_in(file, e.line, e.problem.message())
-  }
-}
-
-fn read_sentences(path: Path?) -> Manuscript {
-  bytes = io.reader_or_stdin(path).read_all() catch e { fail Failure(:unreadable_input, "{e}") }
-  text = bytes.utf8()
-    else fail Failure(:unreadable_input, "line {first_bad_line(bytes)}: the sentences aren't UTF-8")
-  manuscript.split(text)
-}
-
 fn run(options: Options) {
-  var inputs: List<Path?> = [options.dictionary.path(), options.sentences?.path()]
-  if options.choices is some(file) { inputs.push(file.path()) }
-  destination = Destination.new(options.out?.path(), inputs)
+  var paths: List<Path?> = [options.dictionary.path(), options.sentences?.path()]
+  if options.choices is some(file) { paths.push(file.path()) }
+  destination = Destination.new(options.out?.path(), paths)
 
-  words = read_dictionary(options.dictionary)
-  input = read_sentences(options.sentences?.path())
+  words = inputs.read_dictionary(options.dictionary)
+  input = inputs.read_sentences(options.sentences?.path())
   unknown_cost = options.unknown_cost.map(cost.of) else words.default_unknown_cost()
   var readings = input.sentences.map(sentence => {
     Reading.new(Lattice.new(sentence.text, words, unknown_cost), sentence.line)
   })
 
-  if options.choices is some(file) { apply_choices(file, edit readings) }
+  if options.choices is some(file) { inputs.apply_choices(file, edit readings) }
   output = if options.text {
     readings.map(report.text).join("")
   } else if options.worksheet {
