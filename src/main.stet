@@ -1,6 +1,6 @@
 // lattice DICTIONARY [SENTENCES]
 //
-// The command: it reads the arguments and the files, and writes the result.
+// The command: it reads the options, and runs each step from the inputs to the result.
 import cli
 import io
 import system
@@ -11,7 +11,7 @@ import ./lattice { Lattice }
 import ./page
 import ./reading { Reading }
 import ./report
-import ./saving { Destination }
+import ./saving { Destination, Replaces }
 import ./worksheet
 
 // Draws where word boundaries change the conversion of unspaced sentences. DICTIONARY is CSV with
@@ -62,10 +62,32 @@ fn read_options() -> Options {
   options
 }
 
+// A worksheet's file may have been filled in since it was saved, so that has to be spared.
+table Output        | replaces: Replaces {
+  picture           | :any_file
+  text              | :any_file
+  worksheet         | :nothing_to_lose
+  grouped_worksheet | :nothing_to_lose
+  clean             | :any_file
+}
+
+// cli needs a Bool for each flag. Only this and the `where` above look at them.
+fn Options.output(self) -> Output {
+  if @text { return :text }
+  if @clean { return :clean }
+  if @group { return :grouped_worksheet }
+  if @worksheet { :worksheet } else { :picture }
+}
+
+// Standard input has no path.
+fn Options.input_paths(self) -> List<Path?> {
+  var paths: List<Path?> = [@dictionary.path(), @sentences?.path()]
+  if @choices is some(file) { paths.push(file.path()) }
+  paths
+}
+
 fn run(options: Options) {
-  var paths: List<Path?> = [options.dictionary.path(), options.sentences?.path()]
-  if options.choices is some(file) { paths.push(file.path()) }
-  destination = Destination.new(options.out?.path(), paths)
+  destination = Destination.new(options.out?.path(), options.input_paths())
 
   words = inputs.read_dictionary(options.dictionary)
   input = inputs.read_sentences(options.sentences?.path())
@@ -75,18 +97,17 @@ fn run(options: Options) {
   })
 
   if options.choices is some(file) { inputs.apply_choices(file, edit readings) }
-  output = if options.text {
-    readings.map(report.text).join("")
-  } else if options.worksheet {
-    if options.group { worksheet.grouped_csv(readings) } else { worksheet.csv(readings) }
-  } else if options.clean {
-    input.reworded(readings.map(sentence => sentence.converted()))
-  } else {
-    page.svg(readings, options.width)
+
+  output = options.output()
+  text = match output {
+    :picture => page.svg(readings, options.width)
+    :text => readings.map(report.text).join("")
+    :worksheet => worksheet.csv(readings)
+    :grouped_worksheet => worksheet.grouped_csv(readings)
+    :clean => input.reworded(readings.map(sentence => sentence.converted()))
   }
 
-  // A worksheet may have been filled in.
-  destination.write(output, if options.worksheet { :nothing_to_lose } else { :any_file })
+  destination.write(text, output.replaces)
 }
 
 fn main() -> u8 {
