@@ -1,9 +1,9 @@
 // The editor's choices: the wording that certain stretches are to have.
 part proofs/choices
 
-import csv
+import ./mistakes { Invalid }
 import ./reading { Reading, Stretch }
-import ./sheet { Sheet, Tidied }
+import ./spreadsheet { Sheet }
 
 // Lines and characters count from 1.
 pub type Scope = everywhere | on_line(Int) | at(line: Int, character: Int)
@@ -16,54 +16,22 @@ pub data Row { wording: Text, line: Int }
 
 pub data Choices { rows: Map<Target, Row> }
 
-pub data Invalid { line: Int, problem: Problem }
-
-pub type Problem =
-  | not_csv(csv.ErrorKind)
-  | no_header
-  | empty_source
-  | bad_number
-  | character_without_line
-  | repeated_target(first_line: Int)
-  | no_match(source: Text)
-  | impossible_wording(source: Text, wording: Text)
-
-pub fn Problem.message(self) -> Text {
-  match self {
-    :not_csv(kind) => "{kind.message()}"
-    :no_header => "the first row has to name the columns source and wording"
-    :empty_source => "the source is empty"
-    :bad_number => "the line and the character have to be whole numbers from 1"
-    :character_without_line => "there's a character but no line"
-    :repeated_target(first_line) => "line {first_line} has the same source, line and character"
-    :no_match(source) => "no stretch in that place has {source} as its whole source"
-    :impossible_wording(source, wording) => "no division of {source} gives {wording}"
-  }
-}
-
 // Reads CSV that has the columns source and wording, and perhaps line and character.
-pub fn parse(text: Str) -> Choices {
-  rows = read_rows(text) catch csv.ParseError(error) {
-    fail Invalid { line: error.line, problem: :not_csv(error.kind) }
-  }
+pub fn parse(text: Str) -> Choices { Choices { rows: spreadsheet.read(text, read_rows) } }
 
-  Choices { rows }
-}
-
-fn read_rows(text: Str) -> Map<Target, Row> {
-  var cells = Sheet.new(Tidied.new(text))
-  (some(source_column), some(wording_column)) = (cells.column("source"), cells.column("wording"))
-    else fail Invalid { line: cells.header_line, problem: :no_header }
-  (line_column, character_column) = (cells.column("line"), cells.column("character"))
+fn read_rows(edit sheet: Sheet) -> Map<Target, Row> {
+  (some(source_column), some(wording_column)) = (sheet.column("source"), sheet.column("wording"))
+    else fail sheet.no_header("source and wording")
+  (line_column, character_column) = (sheet.column("line"), sheet.column("character"))
 
   var rows = Map<Target, Row>()
-  while cells.next() {
-    line = cells.line()
-    (source, wording) = (cells.cell(source_column), cells.cell(wording_column))
+  while sheet.next() {
+    line = sheet.line()
+    (source, wording) = (sheet.cell(source_column), sheet.cell(wording_column))
     if wording.is_empty() { continue }
     if source.is_empty() { fail Invalid { line, problem: :empty_source } }
 
-    scope: Scope = match (read_number(cells, line_column), read_number(cells, character_column)) {
+    scope: Scope = match (read_number(sheet, line_column), read_number(sheet, character_column)) {
       (none, none) => :everywhere
       (some(number), none) => :on_line(number)
       (some(number), some(character)) => :at(number, character)
@@ -82,11 +50,11 @@ fn read_rows(text: Str) -> Map<Target, Row> {
 }
 
 // Returns none if the column is left out or the cell is empty.
-fn read_number(cells: Sheet, column: Size?) -> Int? {
-  written = cells.cell(try column)
+fn read_number(sheet: Sheet, column: Size?) -> Int? {
+  written = sheet.cell(try column)
   if written.is_empty() { return none }
   if written.parse_digits(10) is some(number) and number >= 1 { return number }
-  fail Invalid { line: cells.line(), problem: :bad_number }
+  fail Invalid { line: sheet.line(), problem: :bad_number }
 }
 
 // Gives each stretch the wording of the narrowest row that matches it.

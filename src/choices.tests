@@ -46,7 +46,11 @@ test "a row can't repeat another, even with the same wording" {
 }
 
 test "each other mistake is reported with its line" {
-  expect parse(each("", "内存,內存", "source,line")) fails Invalid { line: 1, problem: :no_header }
+  expect parse(each("", "内存,內存", "source,line")) fails Invalid {
+    line: 1,
+    problem: :no_header(_),
+  }
+
   expect parse_rows("\n,, ,a") fails Invalid { line: 3, problem: :empty_source }
   expect parse_rows(",1,a,b") fails Invalid { line: 2, problem: :character_without_line }
   expect parse("source,wording,character\na,b,1") fails Invalid {

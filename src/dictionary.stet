@@ -1,8 +1,8 @@
 // The editor's words, with the replacement and the cost of each.
-import csv
 import unicode
 import ./cost { Cost }
-import ./sheet { Sheet, Tidied }
+import ./mistakes { Invalid }
+import ./spreadsheet { Sheet }
 
 pub data Entry { replacement: Text, cost: Cost, line: Int }
 
@@ -22,53 +22,28 @@ spec fn is_one_line(text: Str) -> Bool {
   every byte in text.bytes { byte != '\n' and byte != '\r' }
 }
 
-pub data Invalid { line: Int, problem: Problem }
-
-pub type Problem =
-  | not_csv(csv.ErrorKind)
-  | no_header
-  | empty_word
-  | line_break
-  | bad_cost
-  | repeated_word(first_line: Int)
-
-pub fn Problem.message(self) -> Text {
-  match self {
-    :not_csv(kind) => "{kind.message()}"
-    :no_header => "the first row has to name the columns word, replacement and cost"
-    :empty_word => "the word is empty"
-    :line_break => "the word or its replacement has a line break in it"
-    :bad_cost => "the cost has to be a number within ±9 trillion, with at most 6 decimal places"
-    :repeated_word(first_line) => "this word is already on line {first_line}"
-  }
-}
-
 // Reads CSV that has the columns word, replacement and cost, in any order and among any others.
 pub fn parse(text: Str) -> Dictionary {
-  entries = read_entries(text) catch csv.ParseError(error) {
-    fail Invalid { line: error.line, problem: :not_csv(error.kind) }
-  }
-
+  entries = spreadsheet.read(text, read_entries)
   lengths = Set.of(entries.map((word, _) => unicode.grapheme_count(word)))
   Dictionary { entries, word_lengths: lengths.keys().sorted() }
 }
 
-fn read_entries(text: Str) -> Map<Text, Entry> {
+fn read_entries(edit sheet: Sheet) -> Map<Text, Entry> {
   claim if succeeds {
     every word, entry in result { is_one_line(word) and is_one_line(entry.replacement) }
   }
 
-  var rows = Sheet.new(Tidied.new(text))
-  word_column = find_column(rows, "word")
-  replacement_column = find_column(rows, "replacement")
-  cost_column = find_column(rows, "cost")
+  word_column = find_column(sheet, "word")
+  replacement_column = find_column(sheet, "replacement")
+  cost_column = find_column(sheet, "cost")
 
   var entries = Map<Text, Entry>()
-  while rows.next() {
-    line = rows.line()
-    word = rows.cell(word_column)
-    given = rows.cell(replacement_column)
-    cost_text = rows.cell(cost_column)
+  while sheet.next() {
+    line = sheet.line()
+    word = sheet.cell(word_column)
+    given = sheet.cell(replacement_column)
+    cost_text = sheet.cell(cost_column)
 
     // Such a row only has text in the columns that are ignored, as a section's title does.
     if word.is_empty() and given.is_empty() and cost_text.is_empty() { continue }
@@ -86,8 +61,8 @@ fn read_entries(text: Str) -> Map<Text, Entry> {
   entries
 }
 
-fn find_column(rows: Sheet, name: Str) -> Size {
-  rows.column(name) else fail Invalid { line: rows.header_line, problem: :no_header }
+fn find_column(sheet: Sheet, name: Str) -> Size {
+  sheet.column(name) else fail sheet.no_header("word, replacement and cost")
 }
 
 fn has_line_break(text: Str) -> Bool { text.has('\n') or text.has('\r') }

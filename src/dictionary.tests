@@ -120,7 +120,7 @@ test "empty rows change nothing but the line numbers, wherever they are" (seed: 
   expect parse(text).entries == expected
 }
 
-expect parse(",,\n \n,,\n") fails Invalid { line: 1, problem: :no_header }
+expect parse(",,\n \n,,\n") fails Invalid { line: 1, problem: :no_header(_) }
 
 test "no other row is skipped" {
   header = "note,word,replacement,cost\n"
@@ -135,7 +135,7 @@ test "no other row is skipped" {
     problem: :not_csv(:wrong_cell_count),
   }
 
-  expect parse(",,,\ntitle,,,\n{header}") fails Invalid { line: 2, problem: :no_header }
+  expect parse(",,,\ntitle,,,\n{header}") fails Invalid { line: 2, problem: :no_header(_) }
 }
 
 test "a column that's needed can't be given twice" {
@@ -146,7 +146,7 @@ test "a column that's needed can't be given twice" {
 }
 
 test "a mistake is reported with its line" {
-  expect parse(each("", "内存,記憶體,1")) fails Invalid { line: 1, problem: :no_header }
+  expect parse(each("", "内存,記憶體,1")) fails Invalid { line: 1, problem: :no_header(_) }
   expect parse_rows(" ,a,1") fails Invalid { line: 2, problem: :empty_word }
   expect parse_rows(each("a,b", "a,b,1,5")) fails Invalid {
     line: 2,

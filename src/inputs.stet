@@ -5,11 +5,12 @@ import ./choices
 import ./dictionary { Dictionary }
 import ./failure { Failure }
 import ./manuscript { Manuscript }
+import ./mistakes { Invalid }
 import ./reading { Reading }
 
 pub fn read_dictionary(file: cli.File) -> Dictionary {
   text = read_csv(file)
-  dictionary.parse(text) catch e { fail mistake_in(file, e.line, e.problem.message()) }
+  dictionary.parse(text) catch invalid { fail mistake_in(file, invalid) }
 }
 
 // With no path, this reads standard input.
@@ -21,9 +22,7 @@ pub fn read_sentences(path: Path?) -> Manuscript {
 // Some mistakes in the choices only show when they're applied.
 pub fn apply_choices(file: cli.File, edit readings: List<Reading>) {
   text = read_csv(file)
-  choices.parse(text).apply(edit readings) catch e {
-    fail mistake_in(file, e.line, e.problem.message())
-  }
+  choices.parse(text).apply(edit readings) catch invalid { fail mistake_in(file, invalid) }
 }
 
 fn read_csv(file: cli.File) -> Text {
@@ -38,6 +37,6 @@ fn decode(bytes: [u8], message_for: fn(Int) -> Text) -> Str {
   fail Failure(:unreadable_input, message_for(1 + bytes[..at].count(byte => byte == '\n')))
 }
 
-fn mistake_in(file: cli.File, line: Int, message: Str) -> Failure {
-  Failure(:bad_csv, "{file.text()}: line {line}: {message}")
+fn mistake_in(file: cli.File, invalid: Invalid) -> Failure {
+  Failure(:bad_csv, "{file.text()}: line {invalid.line}: {invalid.problem.message()}")
 }

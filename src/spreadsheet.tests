@@ -2,13 +2,14 @@ import random
 
 // The header and then each row, with the line where it starts.
 fn read_all(text: Str) -> List<(Int, List<Text>)> {
-  var rows = Sheet.new(Tidied.new(text)), all = List<(Int, List<Text>)>()
-  all.push((rows.header_line, rows.names))
-  while rows.next() {
-    all.push((rows.line(), List.filled_by(rows.names.size, column => rows.cell(column))))
-  }
+  read(text, (edit sheet) => {
+    var all: List<(Int, List<Text>)> = [(sheet.header_line, sheet.names)]
+    while sheet.next() {
+      all.push((sheet.line(), List.filled_by(sheet.names.size, column => sheet.cell(column))))
+    }
 
-  all
+    all
+  })
 }
 
 const spaces: List<Text> = [" ", "\t", "\u{3000}", "\u{a0}"]
@@ -58,5 +59,5 @@ test "a quote that isn't at a cell's end is refused with its line, whatever spac
   )
   row = each("{before}{cell}{after},c", "c,{before}{cell}{after}")
   text = "x, \"y\"\n \"two\nlines\" ,z\n{row}{each("", "\n \"d\" ,e\n")}"
-  expect read_all(text) fails csv.ParseError { line: 4, kind: found } and found == kind
+  expect read_all(text) fails Invalid { line: 4, problem: :not_csv(found) } and found == kind
 }
