@@ -40,15 +40,7 @@ fn Stretch.new(take part: Lattice) -> Stretch {
 
   chosen = cheapest.division(part)
   alignment = wording.align(part, chosen)
-  is_open = not part.pieces.all(piece => alignment.fits(piece))
-  prove every path: List<Piece> {
-    if part.is_division(path) {
-      every piece in path { part.pieces.has(piece) }
-    }
-  } by {
-    lattice.path_has_own_pieces(part, path, 0)
-  }
-
+  is_open = not alignment.is_only
   Stretch { lattice: part, chosen, wording: alignment, is_open }
 }
 
