@@ -1,6 +1,6 @@
 // Picks the division that the conversion uses.
-import ./cost { Cost }
 import ./lattice { Lattice, Piece }
+import ./routing { Route }
 
 pub spec fn total_cost(path: [Piece]) -> Int {
   claim result == path.sum(piece => piece.cost)
@@ -8,7 +8,6 @@ pub spec fn total_cost(path: [Piece]) -> Int {
   if path.size == 0 { 0 } else { path[0].cost + total_cost(path[1..]) }
 }
 
-// Of divisions that tie, this picks the one with the longer word where they first differ.
 pub fn division(stretch: Lattice) -> List<Piece> {
   claim stretch.is_division(result)
   claim every other: List<Piece> {
@@ -35,9 +34,7 @@ pub fn division(stretch: Lattice) -> List<Piece> {
   path
 }
 
-// The cheapest way from a position to the end. `first` is the index of its first piece, if any.
-data Route { cost: Cost, first: Size? }
-
+// The cheapest route from each position.
 fn routes_to_end(stretch: Lattice) -> List<Route?> {
   claim are_real(stretch, result)
   claim every piece in stretch.pieces { cannot_improve(result, piece) }
@@ -56,14 +53,8 @@ fn routes_to_end(stretch: Lattice) -> List<Route?> {
     }
 
     rest = routes[piece.end] else continue
-    total = piece.cost + rest.cost
-    is_better = match routes[piece.start] {
-      some(Route { cost: best, first: some(first) }) =>
-        total < best or (total == best and piece.end > stretch.pieces[first].end)
-      else => true
-    }
-
-    if is_better { routes[piece.start] = Route { cost: total, first: index } }
+    route = Route { cost: piece.cost + rest.cost, first: index }
+    if route.beats(routes[piece.start], stretch.pieces) { routes[piece.start] = route }
   }
 
   routes

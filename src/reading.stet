@@ -51,7 +51,7 @@ pub fn Stretch.reword(edit self, wanted: Str) -> Bool {
   claim if result { @is_reworded(old self, wanted) } else { identical(self, old self) }
 
   if not @is_open { return wanted == @wording.text }
-  chosen = spelling.division(@lattice, wanted) else return false
+  chosen = spelling.division_giving(@lattice, wanted) else return false
   @wording = wording.align(@lattice, chosen)
   @chosen = chosen
   @is_decided = true

@@ -4,12 +4,12 @@
 part proofs/spelling
 
 import ./cheapest { total_cost }
-import ./cost { Cost }
 import ./lattice { Lattice, Piece }
+import ./routing { Route }
 import ./wording { spelled_by }
 
-// Of divisions that tie, this picks the one with the longer word where they first differ.
-pub fn division(stretch: Lattice, wanted: Str) -> List<Piece>? {
+// Returns none if no division gives the wording.
+pub fn division_giving(stretch: Lattice, wanted: Str) -> List<Piece>? {
   claim if result is some(path) {
     stretch.is_division(path) and spelled_by(path) == wanted.bytes
   }
@@ -47,11 +47,7 @@ pub fn division(stretch: Lattice, wanted: Str) -> List<Piece>? {
   path
 }
 
-// The cheapest way from a position and an offset to the end of both the stretch and the wording.
-// `first` is the index of its first piece, if any.
-data Route { cost: Cost, first: Size? }
-
-// A position's routes, by their offsets.
+// For each offset, the cheapest route from a position that spells the rest of the wording.
 type Routes = Map<Int, Route>
 
 fn routes_to_end(stretch: Lattice, wanted: [u8], ranges: [OffsetRange?]) -> List<Routes> {
@@ -107,15 +103,8 @@ fn try_piece(
     from = to - piece.output.size
     if not is_in_range(from, range) or wanted[from..to] != piece.output.bytes { continue }
 
-    total = piece.cost + rest.cost
-    is_better = match routes.get(from) {
-      some(Route { cost: best, first: some(first) }) =>
-        total < best or (total == best and piece.end > pieces[first].end)
-      some(Route { cost: best, first: none }) => total < best
-      none => true
-    }
-
-    if is_better { routes[from] = Route { cost: total, first: index } }
+    route = Route { cost: piece.cost + rest.cost, first: index }
+    if route.beats(routes.get(from), pieces) { routes[from] = route }
   }
 }
 

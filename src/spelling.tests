@@ -3,7 +3,7 @@ import ./model
 
 fn chosen(sentence: Str, rows: Str, wanted: Str) -> Text? {
   whole = lattice_of(sentence, rows)
-  spelled(whole, try division(whole, wanted))
+  spelled(whole, try division_giving(whole, wanted))
 }
 
 test "the cheapest division with the wording is found, however dear it is" {
@@ -31,7 +31,7 @@ test "finds the model's cheapest division for each wording, and none for a near 
       real.replace("存", "内"),
       real.replace("内内", "内"),
     ] {
-      found = division(whole, wanted).map(path => as_division(whole, path))
+      found = division_giving(whole, wanted).map(path => as_division(whole, path))
       expect found == model.cheapest_giving(divisions, wanted)
     }
   }
