@@ -2,7 +2,7 @@
 part proofs/choices
 
 import ./mistakes { Invalid }
-import ./reading { Reading, Stretch }
+import ./reading { Reading, Stretch, start_of }
 import ./spreadsheet { Sheet }
 
 // Lines and characters count from 1.
@@ -104,10 +104,8 @@ fn Choices.apply_to_sentence(self, edit sentence: Reading, edit matched: Set<Tar
     any target, row in @rows { row.line == line and is_impossible_in(target, row, given) }
   }
 
-  var character = 1
+  starts = sentence.starts()
   for index, edit stretch in sentence.stretches {
-    invariant character == start_of(given, index)
-
     // The rows that match the stretches so far have been noted, and their wordings are possible.
     invariant every target, row in @rows {
       matched.has(target)
@@ -117,8 +115,7 @@ fn Choices.apply_to_sentence(self, edit sentence: Reading, edit matched: Set<Tar
         }
     }
 
-    @apply_to_stretch(edit stretch, sentence.line, character, edit matched)
-    character += stretch.lattice.length()
+    @apply_to_stretch(edit stretch, sentence.line, starts[index], edit matched)
   }
 }
 

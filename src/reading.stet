@@ -111,6 +111,27 @@ pub spec fn Reading.division(self) -> [Piece] { joining.chosen_path(@stretches, 
 
 pub fn Reading.source(self) -> Text { @stretches.map(stretch => stretch.lattice.source()).join("") }
 
+// The character of its line that each stretch starts at, counted from 1. A worksheet's rows are
+// written with these, and choices are matched against them, so the two agree.
+pub fn Reading.starts(self) -> List<Int> {
+  claim result.size == @stretches.size
+  claim every index, start in result { start == start_of(self, index) }
+
+  var starts = List<Int>(), character = 1
+  for index, stretch in @stretches {
+    invariant character == start_of(self, index)
+
+    starts.push(character)
+    character += stretch.lattice.length()
+  }
+
+  starts
+}
+
+pub spec fn start_of(sentence: Reading, index: Int) -> Int {
+  1 + sentence.stretches.first_items(max(index, 0)).sum(stretch => stretch.lattice.characters.size)
+}
+
 pub fn Reading.decided_count(self) -> Int { @stretches.count(stretch => stretch.is_decided) }
 
 pub fn Reading.converted(self) -> Text {

@@ -1,5 +1,5 @@
 // Gathers the repeats of an open stretch into one row of the worksheet.
-import ./worksheet { Row }
+import ./worksheet_rows { Row }
 
 // A row of the grouped worksheet, and how many stretches it stands for.
 pub data Group { first: Row, count: Int }

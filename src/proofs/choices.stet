@@ -35,11 +35,6 @@ spec fn Choices.settle(self, before: Stretch, line: Int, character: Int, after: 
   }
 }
 
-// The character of its line that a stretch starts at.
-spec fn start_of(sentence: Reading, index: Int) -> Int {
-  1 + sentence.stretches.first_items(max(index, 0)).sum(stretch => stretch.lattice.characters.size)
-}
-
 spec fn Choices.settle_sentence(self, before: Reading, after: Reading) -> Bool {
   after.line == before.line
     and after.stretches.size == before.stretches.size
