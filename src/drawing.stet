@@ -1,7 +1,7 @@
 // Draws one stretch as SVG. Its colors are in style.html.
 import markup
 import ./cost
-import ./figure { Card, Figure, Point, card_height }
+import ./figure { Card, Figure, Point, card_height, collapsed_link }
 import ./measure { Font }
 import ./reading { Stretch }
 import ./rivals
@@ -32,7 +32,7 @@ fn collapsed(stretch: Stretch, layout: Figure) -> Block {
   var shapes = List<Html>(), bottom = layout.bottom
   if count != :exactly(1) {
     for shift in [8, 4] {
-      inset = 7 + shift
+      inset = collapsed_link + shift
       shapes.push(rect("stack", inset, layout.top + shift, layout.width() - 2 * inset, card_height))
     }
 

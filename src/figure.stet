@@ -15,6 +15,10 @@ pub const card_height = 48
 const card_padding = 8
 const lane_height = 68
 
+// How far a collapsed stretch's cards are from their boundaries. The stack that's drawn behind them
+// is inset from there.
+pub const collapsed_link = 7
+
 pub data Point { x: Int, y: Int }
 
 // `entry` and `exit` are the junctions that its links lead to, and `y` is its middle.
@@ -149,7 +153,7 @@ fn spacing_of(stretch: Stretch) -> Spacing {
     return Spacing { padding: 3, link: 0 }
   }
 
-  Spacing { padding: card_padding, link: 7 }
+  Spacing { padding: card_padding, link: collapsed_link }
 }
 
 // Makes each column just wide enough for its share of every card that spans it.
