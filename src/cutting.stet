@@ -91,23 +91,6 @@ pub spec fn Lattice.is_cut_into(self, parts: [Lattice]) -> Bool {
   @starts_with(parts) and total_length(parts) == @characters.size
 }
 
-// Whether a path gets to `at`, and the pieces before that position are those before this index.
-spec fn Lattice.is_cut(self, at: Int, index: Int) -> Bool {
-  0 <= at <= @characters.size and is_reached(@pieces, at) and every other, piece in @pieces {
-    if other < index { piece.end <= at } else { piece.start >= at }
-  }
-}
-
-proof fn part_is_crossed(whole: Lattice, part: Lattice, from: Int, first: Int) {
-  require whole.has_part(part, from), whole.is_cut(from, first)
-  require is_crossed_throughout(whole.pieces, from, from + part.characters.size)
-  claim is_crossed_throughout(part.pieces, 0, part.characters.size)
-
-  prove every at in 1..part.characters.size { is_crossed(part.pieces, at) } by {
-    prove is_crossed(whole.pieces, from + at)
-  }
-}
-
 pub spec fn is_crossed(pieces: [Piece], at: Int) -> Bool {
   any piece in pieces { piece.start < at < piece.end }
 }

@@ -1,6 +1,6 @@
 // All the ways to divide a text. Positions count the characters that a reader sees, so a boundary
 // never separates a character from its accent or variation selector.
-part cutting, paths
+part cutting, proofs/lattice
 
 import unicode
 import ./cost { Cost }
@@ -93,6 +93,29 @@ pub fn Lattice.new(sentence: Str, words: Dictionary, unknown_cost: Cost) -> Latt
   proof gaps.filling_leaves_no_dead_end(characters.size, found, pieces)
   proof gaps.order_is_ignored(characters.size, found, pieces.filter(piece => not piece.is_missing))
   Lattice { characters, pieces }
+}
+
+// Whether these pieces are the lattice's, and cover each character from a position on exactly once
+// and in order.
+pub spec fn Lattice.is_path(self, path: [Piece], from: Int) -> Bool {
+  if path.size == 0 { return from == @characters.size }
+  @pieces.has(path[0]) and path[0].start == from and @is_path(path[1..], path[0].end)
+}
+
+pub spec fn Lattice.is_division(self, path: [Piece]) -> Bool { @is_path(path, 0) }
+
+pub spec fn is_reached(pieces: [Piece], at: Int) -> Bool {
+  at == 0 or any piece in pieces { piece.end == at }
+}
+
+pub spec fn leads_on(length: Int, pieces: [Piece], at: Int) -> Bool {
+  at == length or any piece in pieces { piece.start == at }
+}
+
+// Whether a path can go on from wherever it gets to, both forward and backward.
+pub spec fn has_no_dead_end(length: Int, pieces: [Piece]) -> Bool {
+  opaque
+  every at in 0..=length { is_reached(pieces, at) == leads_on(length, pieces, at) }
 }
 
 pub spec fn passes_through(pieces: [Piece], at: Int) -> Bool {

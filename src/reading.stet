@@ -1,11 +1,10 @@
 // How each stretch of a sentence is converted, and whether it's opened.
-part proofs/reading
+part proofs/joining, proofs/reading
 
 import ./cheapest { total_cost }
 import ./cost { Cost }
 import ./dictionary { Dictionary }
-import ./joining
-import ./lattice { Lattice, Piece }
+import ./lattice { Lattice, Piece, total_length }
 import ./spelling
 import ./wording { Alignment, spelled_by }
 
@@ -103,11 +102,25 @@ pub fn Reading.new(sentence: Lattice, line: Int = 1) -> Reading {
 
   parts = sentence.stretches()
   stretches = parts.map(part => Stretch.new(part))
-  proof joining.stretches_decide_sentence(sentence, stretches)
+  proof stretches_decide_sentence(sentence, stretches)
   Reading { line, stretches }
 }
 
-pub spec fn Reading.division(self) -> [Piece] { joining.chosen_path(@stretches, 0) }
+pub spec fn Reading.division(self) -> [Piece] { chosen_path(@stretches, 0) }
+
+// The chosen pieces of these stretches, at their places in the sentence.
+pub spec fn chosen_path(stretches: [Stretch], from: Int) -> [Piece] {
+  first = stretches.first() else return []
+  joined(first.chosen, from, chosen_path(stretches[1..], from + first.lattice.characters.size))
+}
+
+// A path of the stretch that starts at `from`, and then the rest of a path of its sentence.
+pub spec fn joined(path: [Piece], from: Int, rest: [Piece]) -> [Piece] {
+  claim total_cost(result) == total_cost(path) + total_cost(rest)
+  claim spelled_by(result) == spelled_by(path) + spelled_by(rest)
+
+  if path.size == 0 { rest } else { [path[0].moved(from)] + joined(path[1..], from, rest) }
+}
 
 pub fn Reading.source(self) -> Text { @stretches.map(stretch => stretch.lattice.source()).join("") }
 
@@ -135,13 +148,13 @@ pub spec fn start_of(sentence: Reading, index: Int) -> Int {
 pub fn Reading.decided_count(self) -> Int { @stretches.count(stretch => stretch.is_decided) }
 
 pub fn Reading.converted(self) -> Text {
-  claim result.bytes == spelled_by(@division()) by { joining.chosen_path_adds_up(@stretches, 0) }
+  claim result.bytes == spelled_by(@division()) by { chosen_path_adds_up(@stretches, 0) }
 
   @stretches.map(stretch => stretch.wording.text).join("")
 }
 
 pub fn Reading.cost(self) -> Cost {
-  claim result == total_cost(@division()) by { joining.chosen_path_adds_up(@stretches, 0) }
+  claim result == total_cost(@division()) by { chosen_path_adds_up(@stretches, 0) }
 
   @stretches.sum(stretch => stretch.cost())
 }

@@ -1,14 +1,5 @@
-// What claims mean by a path through a lattice, and the proof that every piece is on one.
+// Why every piece is on a path, and why no stretch could be cut again.
 part of lattice
-
-// Whether these pieces are the lattice's, and cover each character from a position on exactly once
-// and in order.
-pub spec fn Lattice.is_path(self, path: [Piece], from: Int) -> Bool {
-  if path.size == 0 { return from == @characters.size }
-  @pieces.has(path[0]) and path[0].start == from and @is_path(path[1..], path[0].end)
-}
-
-pub spec fn Lattice.is_division(self, path: [Piece]) -> Bool { @is_path(path, 0) }
 
 pub proof fn path_has_own_pieces(whole: Lattice, path: [Piece], at: Int) {
   require whole.is_path(path, at)
@@ -22,20 +13,6 @@ pub proof fn path_is_short(whole: Lattice, path: [Piece], from: Int) {
   claim path.size <= whole.characters.size - from
 
   if path.size > 0 { path_is_short(whole, path[1..], path[0].end) }
-}
-
-pub spec fn is_reached(pieces: [Piece], at: Int) -> Bool {
-  at == 0 or any piece in pieces { piece.end == at }
-}
-
-pub spec fn leads_on(length: Int, pieces: [Piece], at: Int) -> Bool {
-  at == length or any piece in pieces { piece.start == at }
-}
-
-// Whether a path can go on from wherever it gets to, both forward and backward.
-pub spec fn has_no_dead_end(length: Int, pieces: [Piece]) -> Bool {
-  opaque
-  every at in 0..=length { is_reached(pieces, at) == leads_on(length, pieces, at) }
 }
 
 pub proof fn goes_on(whole: Lattice, at: Int) {
@@ -85,4 +62,21 @@ pub proof fn piece_is_in_a_division(whole: Lattice, piece: Piece) {
 
   gets_to_end(whole, piece.end)
   comes_from_start(whole, [piece] + whole.path_from(piece.end), piece.start)
+}
+
+// Whether a path gets to `at`, and the pieces before that position are those before this index.
+spec fn Lattice.is_cut(self, at: Int, index: Int) -> Bool {
+  0 <= at <= @characters.size and is_reached(@pieces, at) and every other, piece in @pieces {
+    if other < index { piece.end <= at } else { piece.start >= at }
+  }
+}
+
+proof fn part_is_crossed(whole: Lattice, part: Lattice, from: Int, first: Int) {
+  require whole.has_part(part, from), whole.is_cut(from, first)
+  require is_crossed_throughout(whole.pieces, from, from + part.characters.size)
+  claim is_crossed_throughout(part.pieces, 0, part.characters.size)
+
+  prove every at in 1..part.characters.size { is_crossed(part.pieces, at) } by {
+    prove is_crossed(whole.pieces, from + at)
+  }
 }

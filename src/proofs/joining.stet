@@ -1,24 +1,7 @@
-// Proves that a sentence's divisions are just those of its stretches, joined end to end.
-import ./cheapest { total_cost }
-import ./lattice { Lattice, Piece, total_length }
-import ./reading { Stretch }
-import ./wording { spelled_by }
+// Why a sentence's divisions are just those of its stretches, joined end to end.
+part of reading
 
-// A path of the stretch that starts at `from`, and then the rest of a path of its sentence.
-pub spec fn joined(path: [Piece], from: Int, rest: [Piece]) -> [Piece] {
-  claim total_cost(result) == total_cost(path) + total_cost(rest)
-  claim spelled_by(result) == spelled_by(path) + spelled_by(rest)
-
-  if path.size == 0 { rest } else { [path[0].moved(from)] + joined(path[1..], from, rest) }
-}
-
-// The chosen pieces of these stretches, at their places in the sentence.
-pub spec fn chosen_path(stretches: [Stretch], from: Int) -> [Piece] {
-  first = stretches.first() else return []
-  joined(first.chosen, from, chosen_path(stretches[1..], from + first.lattice.characters.size))
-}
-
-pub proof fn chosen_path_adds_up(stretches: [Stretch], from: Int) {
+proof fn chosen_path_adds_up(stretches: [Stretch], from: Int) {
   claim total_cost(chosen_path(stretches, from))
     == stretches.sum(stretch => total_cost(stretch.chosen))
   claim spelled_by(chosen_path(stretches, from))
@@ -94,7 +77,7 @@ proof fn chosen_rest_is_path(whole: Lattice, stretches: [Stretch], from: Int) {
 }
 
 // Whether a path costs no less than the chosen one, and has its wording unless a stretch is open.
-pub spec fn is_accounted_for(path: [Piece], stretches: [Stretch], from: Int) -> Bool {
+spec fn is_accounted_for(path: [Piece], stretches: [Stretch], from: Int) -> Bool {
   chosen = chosen_path(stretches, from)
   total_cost(chosen) <= total_cost(path)
     and (spelled_by(path) == spelled_by(chosen) or any stretch in stretches { stretch.is_open })
@@ -123,7 +106,7 @@ pub proof fn stretches_divide_sentence(whole: Lattice, stretches: [Stretch]) {
   chosen_rest_is_path(whole, stretches, 0)
 }
 
-pub proof fn stretches_decide_sentence(whole: Lattice, stretches: [Stretch]) {
+proof fn stretches_decide_sentence(whole: Lattice, stretches: [Stretch]) {
   require whole.is_cut_into(stretches.map(stretch => stretch.lattice))
   require every stretch in stretches { not stretch.is_decided }
   claim whole.is_division(chosen_path(stretches, 0))
