@@ -185,12 +185,6 @@ fn boundaries_of(widths: [Int]) -> List<Int> {
   boundaries
 }
 
-spec fn rises_from_zero(xs: [Int]) -> Bool {
-  xs.size > 0 and xs[0] == 0 and every j in 0..xs.size {
-    every i in 0..j { xs[i] < xs[j] }
-  }
-}
-
 // Paths meet in the middle lane at a boundary of the chosen division. At any other, each side has
 // a junction of its own, in the innermost lane that has a piece starting or ending there.
 type Junctions { on_middle: Set<Size>, depths: Map<(Size, Int), Int> }

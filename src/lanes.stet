@@ -89,18 +89,6 @@ fn place_on_side(pieces: [Piece], boundaries: Set<Size>, length: Size, side: Int
 // Pieces that follow one another in a detour, and so read best in one lane.
 data Run { start: Size, end: Size, pieces: List<Piece> }
 
-spec fn Run.is_in_order(self) -> Bool {
-  @start <= @end and every j, piece in @pieces {
-    @start <= piece.start
-      and piece.end <= @end
-      and every i in 0..j { @pieces[i].end <= piece.start }
-  }
-}
-
-spec fn is_in_a_run(runs: [Run], piece: Piece) -> Bool {
-  any run in runs { run.pieces.has(piece) }
-}
-
 // The shortest piece continues the run that was extended last, so that runs nest and seldom cross.
 fn join_into_runs(pieces: [Piece], boundaries: Set<Size>) -> List<Run> {
   claim every run in result {
@@ -194,8 +182,4 @@ fn reserve_lane(edit taken: List<List<Bool>>, run: Run, length: Size) -> Size {
   if depth == taken.size { taken.push(List.filled(length, false)) }
   for at in run.start..run.end { taken[depth][at] = true }
   depth
-}
-
-spec fn is_taken(taken: [List<Bool>], depth: Int, at: Int) -> Bool {
-  0 <= depth < taken.size and 0 <= at < taken[depth].size and taken[depth][at]
 }

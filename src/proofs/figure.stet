@@ -22,6 +22,12 @@ spec fn share_junctions(cards: [Card]) -> Bool {
   }
 }
 
+spec fn rises_from_zero(xs: [Int]) -> Bool {
+  xs.size > 0 and xs[0] == 0 and every j in 0..xs.size {
+    every i in 0..j { xs[i] < xs[j] }
+  }
+}
+
 // What Figure.new has worked out.
 spec data Drawn { stretch: Stretch, placed: List<Placed>, layout: Figure }
 

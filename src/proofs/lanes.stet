@@ -46,3 +46,19 @@ proof fn order_is_ignored(stretch: Stretch, a: [Piece], b: [Piece]) {
     if has_first_leg(stretch, a, path) { has_first_leg(stretch, b, path) }
   }
 }
+
+spec fn Run.is_in_order(self) -> Bool {
+  @start <= @end and every j, piece in @pieces {
+    @start <= piece.start
+      and piece.end <= @end
+      and every i in 0..j { @pieces[i].end <= piece.start }
+  }
+}
+
+spec fn is_in_a_run(runs: [Run], piece: Piece) -> Bool {
+  any run in runs { run.pieces.has(piece) }
+}
+
+spec fn is_taken(taken: [List<Bool>], depth: Int, at: Int) -> Bool {
+  0 <= depth < taken.size and 0 <= at < taken[depth].size and taken[depth][at]
+}
