@@ -1,4 +1,4 @@
-import ./fixtures { as_division, sample_lattice }
+import ./fixtures { as_division, read_with }
 import ./model { Outcome }
 
 fn parse_rows(rows: Str) -> Choices { parse("line,character,source,wording\n{rows}") }
@@ -77,8 +77,7 @@ test "stretches are decided, and rows are refused, just as the model says" {
   seed = each(0..model.sample_count)
   sample = each(model.sample(seed), model.shifting_sample(seed))
   rows = sample.draw_choices(seed)
-  var sentences = model.sample_lines.map(line => Reading.new(sample_lattice(sample), line))
-  parse(model.choices_csv(rows)).apply(edit sentences) catch invalid {
+  sentences = read_with(sample, model.choices_csv(rows)) catch invalid {
     expect sample.refuses(rows[invalid.line - 2])
     return
   }

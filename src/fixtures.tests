@@ -1,4 +1,5 @@
 // Builds the program's own values for tests.
+import ./choices
 import ./cost
 import ./dictionary
 import ./lattice { Lattice, Piece }
@@ -13,6 +14,13 @@ pub fn lattice_of(sentence: Str, rows: Str) -> Lattice {
 
 pub fn sample_lattice(sample: Sample) -> Lattice {
   Lattice.new(sample.sentence(), dictionary.parse(sample.csv()), sample.unknown_cost * cost.one)
+}
+
+// A sample's sentence on each of the model's lines, as this CSV of choices decides it.
+pub fn read_with(sample: Sample, rows: Str) -> List<Reading> {
+  var sentences = model.sample_lines.map(line => Reading.new(sample_lattice(sample), line))
+  choices.parse(rows).apply(edit sentences)
+  sentences
 }
 
 // A sentence whose first stretch has been given a wording.

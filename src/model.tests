@@ -52,6 +52,12 @@ pub fn shifting_sample(seed: Int) -> Sample {
   Sample { characters, words, unknown_cost: 7 }
 }
 
+// Here, a stretch comes at both ends of a line, and up to four times in all.
+pub fn repeating_sample(seed: Int) -> Sample {
+  half = shifting_sample(seed)
+  Sample { ..half, characters: half.characters[..4] + ["。"] + half.characters[..4] }
+}
+
 // One of these starts with another, and they have different sizes in bytes.
 const replacing_characters: List<Text> = ["内", "存", "a", "内\u{e0100}"]
 
@@ -282,6 +288,11 @@ pub fn Sample.refuses(self, choice: Choice) -> Bool {
     )
 }
 
+// The drawn choices, without those that would be refused.
+pub fn Sample.accepted_choices(self, seed: Int) -> List<Choice> {
+  @draw_choices(seed).filter(choice => not @refuses(choice))
+}
+
 // How a stretch is converted.
 pub data Outcome { division: Division, is_open: Bool, is_decided: Bool }
 
@@ -297,5 +308,44 @@ pub fn Sample.outcomes(self, choices: [Choice], line: Int) -> List<Outcome> {
     } else {
       Outcome { division: cheapest_of(divisions), is_open, is_decided: false }
     }
+  })
+}
+
+// An open stretch. Its place is its line and character, as a worksheet has them.
+data OpenStretch { place: Text, source: Text, wording: Text }
+
+fn Sample.open_stretches(self, choices: [Choice]) -> List<OpenStretch> {
+  var open = List<OpenStretch>()
+  for line in sample_lines {
+    outcomes = @outcomes(choices, line)
+    for index, (from, to) in @stretches() {
+      outcome = outcomes[index]
+      if not outcome.is_open { continue }
+      open.push(OpenStretch {
+        place: "{line},{from + 1}",
+        source: @characters[from..to].join(""),
+        wording: if outcome.is_decided { outcome.division.wording() } else { "" },
+      })
+    }
+  }
+
+  open
+}
+
+// The worksheet's line, character, source and wording.
+pub fn Sample.worksheet(self, choices: [Choice]) -> List<Text> {
+  @open_stretches(choices).map(one => "{one.place},{one.source},{one.wording}")
+}
+
+// The grouped worksheet's line, character, source, wording and count.
+pub fn Sample.grouped_worksheet(self, choices: [Choice]) -> List<Text> {
+  open = @open_stretches(choices)
+  open.filter_map(OpenStretch { place, source, wording } => {
+    repeats = open.filter(other => other.source == source)
+    wordings = repeats.map(other => other.wording)
+    shared = wordings.max_by(one => (one.is_empty(), wordings.count(other => other == one)))
+    alike = repeats.filter(other => other.wording == wording)
+    if shared != wording or alike.size == 1 { return "{place},{source},{wording},1" }
+    if alike[0].place == place { ",,{source},{wording},{alike.size}" } else { none }
   })
 }
