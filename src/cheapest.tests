@@ -1,9 +1,9 @@
-import ./fixtures { as_division, lattice_of, sample_lattice, spelled }
+import ./fixtures { as_division, lattice_of, sample_lattice, sources_of }
 import ./model
 
 fn chosen(sentence: Str, rows: Str) -> Text {
   whole = lattice_of(sentence, rows)
-  spelled(whole, division(whole))
+  sources_of(whole, division(whole))
 }
 
 test "the cheapest division needn't start with the longest or the cheapest word" {

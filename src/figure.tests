@@ -1,4 +1,4 @@
-import ./fixtures { lattice_of, sample_lattice }
+import ./fixtures { lattice_of, paired_stretches, sample_lattice }
 import ./model { Division, Word }
 
 // Follows the links as a reader would, by where they are drawn alone.
@@ -23,10 +23,7 @@ const origin = Point { x: 0, y: 0 }
 
 test "every path is one of the model's divisions, and an open stretch draws them all" {
   sample = model.sample(each(0..model.sample_count))
-  var from = 0
-  for stretch in reading.Reading.new(sample_lattice(sample)).stretches {
-    to = from + stretch.lattice.length()
-    divisions = sample.divisions_between(from, to)
+  for (stretch, divisions) in paired_stretches(sample) {
     drawn = Figure.new(stretch)
     paths = walks(drawn.cards, origin, Point { x: drawn.width(), y: 0 })
     expect paths.all(path => divisions.has(path))
@@ -34,8 +31,6 @@ test "every path is one of the model's divisions, and an open stretch draws them
     for card in drawn.cards {
       expect card.entry == origin or drawn.cards.any(other => other.exit == card.entry)
     }
-
-    from = to
   }
 }
 

@@ -4,7 +4,7 @@ import ./cost
 import ./dictionary
 import ./lattice { Lattice, Piece }
 import ./model { Division, Sample, Word }
-import ./reading { Reading }
+import ./reading { Reading, Stretch }
 
 // Rows are separated by spaces, as in "内存,記憶體,1 存在,,1".
 pub fn lattice_of(sentence: Str, rows: Str) -> Lattice {
@@ -14,6 +14,17 @@ pub fn lattice_of(sentence: Str, rows: Str) -> Lattice {
 
 pub fn sample_lattice(sample: Sample) -> Lattice {
   Lattice.new(sample.sentence(), dictionary.parse(sample.csv()), sample.unknown_cost * cost.one)
+}
+
+// Each of the program's stretches of a sample, with the model's divisions of the same stretch.
+pub fn paired_stretches(sample: Sample) -> List<(Stretch, List<Division>)> {
+  stretches = Reading.new(sample_lattice(sample)).stretches
+  spans = sample.stretches()
+  expect stretches.map(stretch => stretch.lattice.length()) == spans.map(((from, to)) => to - from)
+  List.filled_by(spans.size, index => {
+    (from, to) = spans[index]
+    (stretches[index], sample.divisions_between(from, to))
+  })
 }
 
 // A sample's sentence on each of the model's lines, as this CSV of choices decides it.
@@ -42,8 +53,8 @@ pub fn as_division(whole: Lattice, path: [Piece]) -> Division {
   Division { words }
 }
 
-// Writes pieces as in "内存|在?", where ? marks a missing character.
-pub fn spelled(whole: Lattice, pieces: [Piece]) -> Text {
+// Writes the pieces' sources as in "内存|在?", where ? marks a missing character.
+pub fn sources_of(whole: Lattice, pieces: [Piece]) -> Text {
   words = as_division(whole, pieces).words
   words.map(word => if word.is_missing { "{word.source}?" } else { word.source }).join("|")
 }

@@ -1,6 +1,6 @@
 import random
 import unicode
-import ./fixtures { decided, lattice_of, sample_lattice, spelled }
+import ./fixtures { decided, lattice_of, sample_lattice, sources_of }
 import ./model { Detour, Span, Word }
 
 // The first stretch's lanes, from the top down.
@@ -8,7 +8,7 @@ fn lanes_of(sentence: Str, rows: Str) -> List<Text> {
   stretch = reading.Reading.new(lattice_of(sentence, rows)).stretches[0]
   placed = place(stretch).sorted_by(one => (one.lane, one.piece.start))
   placed.group_by(one => one.lane).map((lane, members) => {
-    "{lane} {spelled(stretch.lattice, members.map(one => one.piece))}"
+    "{lane} {sources_of(stretch.lattice, members.map(one => one.piece))}"
   })
 }
 

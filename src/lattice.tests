@@ -1,9 +1,9 @@
-import ./fixtures { as_division, lattice_of, sample_lattice, spelled }
+import ./fixtures { as_division, lattice_of, sample_lattice, sources_of }
 import ./model
 
 fn pieces_of(sentence: Str, rows: Str) -> Text {
   whole = lattice_of(sentence, rows)
-  spelled(whole, whole.pieces)
+  sources_of(whole, whole.pieces)
 }
 
 test "a word isn't also offered as missing characters" {

@@ -122,8 +122,6 @@ pub spec fn joined(path: [Piece], from: Int, rest: [Piece]) -> [Piece] {
   if path.size == 0 { rest } else { [path[0].moved(from)] + joined(path[1..], from, rest) }
 }
 
-pub fn Reading.source(self) -> Text { @stretches.map(stretch => stretch.lattice.source()).join("") }
-
 // The character of its line that each stretch starts at, counted from 1. A worksheet's rows are
 // written with these, and choices are matched against them, so the two agree.
 pub fn Reading.starts(self) -> List<Int> {

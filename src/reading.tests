@@ -1,4 +1,4 @@
-import ./fixtures { lattice_of, sample_lattice }
+import ./fixtures { lattice_of, paired_stretches, sample_lattice }
 import ./model
 
 fn opens(sentence: Str, rows: Str) -> Bool {
@@ -34,12 +34,9 @@ test "a stretch with more divisions than could be listed is decided" {
 
 test "a stretch is open exactly when the model finds two wordings for it" {
   sample = model.sample(each(0..model.sample_count))
-  var from = 0
-  for stretch in Reading.new(sample_lattice(sample)).stretches {
-    to = from + stretch.lattice.length()
-    wordings = Set.of(sample.divisions_between(from, to).map(division => division.wording()))
+  for (stretch, divisions) in paired_stretches(sample) {
+    wordings = Set.of(divisions.map(division => division.wording()))
     expect stretch.is_open == (wordings.size > 1)
-    from = to
   }
 }
 
@@ -47,7 +44,7 @@ test "a sentence is converted by the model's cheapest division" {
   sample = model.sample(each(0..model.sample_count))
   found = Reading.new(sample_lattice(sample))
   best = sample.cheapest()
-  expect found.source() == sample.sentence()
+  expect found.stretches.map(stretch => stretch.lattice.source()).join("") == sample.sentence()
   expect found.converted() == best.wording()
   expect found.cost() == best.cost() * cost.one
 }

@@ -1,4 +1,4 @@
-import ./fixtures { lattice_of, sample_lattice }
+import ./fixtures { lattice_of, paired_stretches }
 import ./model { Division }
 
 fn rivals_of(sentence: Str, rows: Str) -> List<Text> {
@@ -31,10 +31,7 @@ fn expect_rivals(stretch: Stretch, divisions: [Division]) {
 
 test "lists the model's cheapest other wordings, whichever is decided on" {
   sample = model.sample(each(0..model.sample_count))
-  var from = 0
-  for stretch in reading.Reading.new(sample_lattice(sample)).stretches {
-    to = from + stretch.lattice.length()
-    divisions = sample.divisions_between(from, to)
+  for (stretch, divisions) in paired_stretches(sample) {
     expect divisions.all(division => stretch.cost() <= division.cost() * cost.one)
     expect_rivals(stretch, divisions)
     for wanted in Set.of(divisions.map(division => division.wording())) {
@@ -42,7 +39,5 @@ test "lists the model's cheapest other wordings, whichever is decided on" {
       expect reworded.reword(wanted)
       expect_rivals(reworded, divisions)
     }
-
-    from = to
   }
 }

@@ -1,9 +1,9 @@
-import ./fixtures { as_division, lattice_of, sample_lattice, spelled }
+import ./fixtures { as_division, lattice_of, sample_lattice, sources_of }
 import ./model
 
 fn chosen(sentence: Str, rows: Str, wanted: Str) -> Text? {
   whole = lattice_of(sentence, rows)
-  spelled(whole, try division_giving(whole, wanted))
+  sources_of(whole, try division_giving(whole, wanted))
 }
 
 test "the cheapest division with the wording is found, however dear it is" {

@@ -114,7 +114,7 @@ test "draws a picture, which grows if a stretch doesn't fit" with scenarios {
   })
 }
 
-fn sources_of(cards: [viewer.Shape]) -> List<Text> { cards.map(card => card.only("source").text) }
+fn card_sources(cards: [viewer.Shape]) -> List<Text> { cards.map(card => card.only("source").text) }
 
 test "a word that changes nothing isn't orange, even between two that do" with scenarios {
   with_tool(() => {
@@ -127,8 +127,8 @@ test "a word that changes nothing isn't orange, even between two that do" with s
     rows = "source,wording\n{choice}"
     page = viewer.read_svg(run_on("", "布隆迪\n", words, choices: rows).stdout)
     cards = page.all("card").sorted_by(card => card.area.left)
-    expect sources_of(cards.filter(card => card.classes.has("rewording"))).join("|") == orange
-    expect sources_of(cards.filter(card => card.classes.has("above"))).join("|") == above
+    expect card_sources(cards.filter(card => card.classes.has("rewording"))).join("|") == orange
+    expect card_sources(cards.filter(card => card.classes.has("above"))).join("|") == above
   })
 }
 
