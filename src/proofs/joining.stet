@@ -1,7 +1,7 @@
 // Why a sentence's divisions are just those of its stretches, joined end to end.
 part of reading
 
-proof fn chosen_path_adds_up(stretches: [Stretch], from: Int) {
+pub proof fn chosen_path_adds_up(stretches: [Stretch], from: Int) {
   claim total_cost(chosen_path(stretches, from))
     == stretches.sum(stretch => total_cost(stretch.chosen))
   claim spelled_by(chosen_path(stretches, from))
@@ -77,7 +77,7 @@ proof fn chosen_rest_is_path(whole: Lattice, stretches: [Stretch], from: Int) {
 }
 
 // Whether a path costs no less than the chosen one, and has its wording unless a stretch is open.
-spec fn is_accounted_for(path: [Piece], stretches: [Stretch], from: Int) -> Bool {
+pub spec fn is_accounted_for(path: [Piece], stretches: [Stretch], from: Int) -> Bool {
   chosen = chosen_path(stretches, from)
   total_cost(chosen) <= total_cost(path)
     and (spelled_by(path) == spelled_by(chosen) or any stretch in stretches { stretch.is_open })
@@ -106,7 +106,7 @@ pub proof fn stretches_divide_sentence(whole: Lattice, stretches: [Stretch]) {
   chosen_rest_is_path(whole, stretches, 0)
 }
 
-proof fn stretches_decide_sentence(whole: Lattice, stretches: [Stretch]) {
+pub proof fn stretches_decide_sentence(whole: Lattice, stretches: [Stretch]) {
   require whole.is_cut_into(stretches.map(stretch => stretch.lattice))
   require every stretch in stretches { not stretch.is_decided }
   claim whole.is_division(chosen_path(stretches, 0))
