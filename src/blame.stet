@@ -59,8 +59,8 @@ fn match_characters(chosen: [Piece], edit offsets: List<Size?>) {
 // blames the later of two words that are otherwise alike.
 fn guess(stretch: Lattice, text: Str, edit offsets: List<Size?>) {
   // Detours that keep the wording all the way back to the chosen division.
-  rejoining = rejoining_places(stretch, text, offsets)
-  align_ends(stretch, text, edit offsets, (piece, to) => rejoining.has((piece.end, to)))
+  rejoining = rejoining_offsets(stretch, text, offsets)
+  align_ends(stretch, text, edit offsets, (piece, to) => rejoining[piece.end].has(to))
 
   // Words that keep their length.
   align_ends(stretch, text, edit offsets, (piece, _) => keeps_length(piece))
@@ -114,10 +114,10 @@ spec fn adds_to(before: [Size?], after: [Size?]) -> Bool {
 // Only a wording that repeats itself has more, and trying them all would take quadratic time.
 const most_offsets_tried = 16
 
-// The (position, offset) pairs from which some way spells the wording as far as a position that has
-// its offset already.
-fn rejoining_places(stretch: Lattice, text: Str, offsets: [Size?]) -> Set<(Size, Size)> {
-  var places = Set<(Size, Size)>(), offsets_at = List.filled(offsets.size, List<Size>())
+// For each position, the offsets from which some way spells the wording as far as a position that
+// has its offset already.
+fn rejoining_offsets(stretch: Lattice, text: Str, offsets: [Size?]) -> List<List<Size>> {
+  var offsets_at = List.filled(offsets.size, List<Size>())
   for at, offset in offsets {
     if offset is some(known) { offsets_at[at].push(known) }
   }
@@ -127,12 +127,10 @@ fn rejoining_places(stretch: Lattice, text: Str, offsets: [Size?]) -> Set<(Size,
     for to in copy offsets_at[piece.end] {
       edit found = offsets_at[piece.start]
       if found.size < most_offsets_tried and text.bytes[..to].ends_with(piece.output) {
-        from = to - piece.output.size
-        found.push_unique(from)
-        places.add((piece.start, from))
+        found.push_unique(to - piece.output.size)
       }
     }
   }
 
-  places
+  offsets_at
 }
