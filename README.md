@@ -1,38 +1,72 @@
 # Word Boundary Lattice
 
-When mainland text is adapted for Taiwan, the result can depend on where the words end: 体内|存在
-becomes 體內存在, but 体|内存|在 becomes 體記憶體在. This command finds every way that your dictionary
-can divide a sentence, picks the cheapest, and draws an SVG that forks only where the wording is at
-stake.
+This command is for editors who adapt mainland Chinese text for Taiwan. Chinese has no spaces, and
+the result can depend on where the words end: 体内|存在 becomes 體內存在, but 体|内存|在 becomes
+體記憶體在. You give it your sentences and your own dictionary. It converts each sentence, and draws a
+picture that forks only where other word boundaries would change the wording. You can then decide
+those places yourself, and write the finished text.
 
 ## Running it
 
+From the top of the project, build the program, and draw the example's four sentences:
+
     stet build
     tmp/main example/dictionary.csv example/sentences.txt -o tmp/lattice.svg
+
+Open tmp/lattice.svg in a browser that has a Chinese font. To get text instead, add `--text`:
+
     echo 病人体内存在病毒。 | tmp/main example/dictionary.csv --text
 
-The last line prints the conversion, the cheapest other wordings with their extra costs, and the
-characters that passed through:
+That prints the converted sentence, the place that could have another wording, and the characters
+that the dictionary lacks:
 
     病人體內存在病毒。
       体内存在: 體內存在 | 體記憶體在 (+4.5)
       not in the dictionary: [。]
 
-Sentences go one to a line, in a file or on standard input. The dictionary is CSV, and both are
-UTF-8. An empty replacement keeps the word, and other columns are ignored. Empty rows are skipped,
-and so is a row below the header that only has text in those other columns, such as a section title.
-Spaces, tabs and full-width spaces around a cell are dropped, whether it's quoted or not. A word or
-a replacement with a line break inside it is refused.
+## How a sentence is converted
+
+A **division** is one way to split a sentence into words. Its **wording** is the text that you get
+by putting each word's replacement in its place.
+
+Each word in your dictionary has a **cost**, which says how unlikely you think that word is. Give a
+common word a low cost, and a rare one a high cost. There's no unit, since costs are only added up
+and compared. The program chooses the division with the lowest total. Above, 体内|存在 costs 3 + 2.5
+and 体|内存|在 costs 5 + 3 + 2, so the second is shown with +4.5.
+
+The program cuts a sentence at every point that no word crosses, and each part is a **stretch**. The
+sentence above has four: 病人, 体内存在, 病毒 and 。. How one is divided has no effect on the others.
+A stretch is **open** if two of its divisions have different wordings, however much more one of them
+costs. Otherwise it's **collapsed**, and needs no attention. A **detour** is a run of other words
+that leaves the chosen division, and ends where it next meets it.
+
+A **missing character** is one that passes through unchanged, and not as part of a word. That can
+only happen in a **gap**, which runs from the end of a word (or the sentence's start) to the start
+of a word (or the sentence's end), and holds no whole word. So if your dictionary has just 软件, then
+软|件 isn't a division. But if it has just 内存 and 存在, then 内存在 can be divided as 内存|在 or as
+内|存在.
+
+## Your files and the options
+
+    tmp/main [options] DICTIONARY [SENTENCES]
+
+The sentences go one to a line, in a file or on standard input. The dictionary is a CSV file with
+these three columns, and any others are ignored. Both have to be UTF-8.
 
     word,replacement,cost
     内存,記憶體,3
     存在,,2.5
 
+An empty replacement keeps the word. Empty rows are skipped, and so is a row below the header that
+only has text in the other columns, such as a section title. Spaces around a cell are dropped,
+whether it's quoted or not. The dictionary is refused if it lists a word twice, or if a word or a
+replacement has a line break inside it.
+
 **Two stray quotes in a note column swallow the rows between them,** with no message, here or in a
 file of choices. A cell that starts with `"` runs on to the next one, so don't use it as a ditto
 mark.
 
-| Option | |
+| Option | What it does |
 |-|-|
 | `-o FILE` | Save the result instead of printing it. |
 | `--choices FILE` | Decide stretches yourself, as below. It works with every output, and can be given only once. |
@@ -41,16 +75,17 @@ mark.
 | `--group` | Give the repeats of a stretch one row of the worksheet. It needs `--worksheet`. |
 | `--clean` | Write your input with each sentence converted, and nothing added. |
 | `--width N` | Wrap rows at N pixels. The default is 1200. |
-| `--unknown-cost COST` | What a missing character costs, even 0 or less. The default is the dearest word's cost + 1, and at least 1. |
+| `--unknown-cost COST` | Set what a missing character costs, even 0 or less. The default is the dearest word's cost + 1, and at least 1. |
 
-Give at most one of `--text`, `--worksheet` and `--clean`. It exits with 1 for a mistake in the
-dictionary or the choices, 2 for a wrong option, unreadable input or a file that `-o` mustn't
+Give at most one of `--text`, `--worksheet` and `--clean`. The command exits with 1 for a mistake in
+the dictionary or the choices, 2 for a wrong option, unreadable input or a file that `-o` mustn't
 replace, and 3 if the result can't be written. If an input isn't UTF-8, the message gives the line
 of its first bad byte.
 
 ## From worksheet to finished text
 
-The example's 工程序号码 wrongly becomes 工程式號碼. To mend that, first save a worksheet:
+The example's 工程序号码 wrongly becomes 工程式號碼. To mend that, first save a worksheet, which is a
+table of the open stretches for you to fill in:
 
     tmp/main example/dictionary.csv example/sentences.txt --worksheet -o tmp/choices.csv
 
@@ -68,7 +103,7 @@ the rows that are right as they are.
 
     4,16,工程序号码,工程序號碼,工程式號碼 | 工程序號碼 (+1),d打印机密文件，这个【工程序号码】已经消失。
 
-Check it in the picture, or with `--text`:
+Pass the file back as your choices, and check the result in the picture, or with `--text`:
 
     tmp/main example/dictionary.csv example/sentences.txt --choices tmp/choices.csv --text
 
@@ -107,8 +142,9 @@ none, for those with the commonest wording.
 
 ### Writing choices yourself
 
-The file is read like the dictionary. It needs the columns `source` and `wording`, and may have
-`line` and `character`. A row with no wording is skipped.
+A file of choices is read like the dictionary. It needs the columns `source` and `wording`, and may
+have `line` and `character`. A stretch's source is its text before it's converted. A row with no
+wording is skipped.
 
     source,wording,line,character
     内存,內存,,
@@ -137,8 +173,8 @@ such stretch, that was 3 seconds and 2 GB.
 
 ## Reading the picture
 
-Open it in a browser that has a Chinese font. Each card is a word, with its source above its output.
-A heading gives the sentence's line in your input.
+Each card is a word, with its source above its output. A heading gives the sentence's line in your
+input.
 
 - **The blue line** is the chosen division: the cheapest, or in a decided stretch the cheapest with
   your wording. Blue text was replaced.
@@ -153,21 +189,21 @@ A heading gives the sentence's line in your input.
 - **A stack marked ×3** is a collapsed stretch, whose three divisions give the same wording.
 - **Yellow with a dotted underline** is a character that's missing from the dictionary.
 
-## What's proved and what's tested
+The width of text is estimated, by both the program and the tests, since your browser picks the
+fonts. An unusually wide glyph, such as Ⅷ, 〰 or an Indic conjunct in some fonts, can still run over
+its card or the page's edge.
 
-Each rule below is proved of one step of the work, on every run that finishes. The proofs don't rule
-out a crash. Reading your files and options, passing each step's result to the next, and writing the
-output are only tested, except where a rule says otherwise.
+## What's proved
 
-**Proved**
+Each of these rules is proved of one step of the work, for every input on which that step finishes.
+The proofs don't rule out a crash, and don't cover what the next section lists.
 
 - *Line breaks.* If a dictionary is accepted, none of its words or replacements holds a line feed or
   a carriage return.
 - *Words.* Each word that's found is in the dictionary, with its replacement and its cost. None is
-  overlooked, as long as your text and your words are split into characters in the same way. That
-  splitting is only tested, on flags, joined emoji and other hard cases.
-- *Missing characters.* A character can pass through only in a gap between words, as NOTES.md
-  defines one, and always can there. It comes through unchanged.
+  overlooked, as long as your text and your words are split into characters in the same way.
+- *Missing characters.* A character can pass through only in a gap, and always can there. It comes
+  through unchanged.
 - *Stretches.* Cutting a sentence keeps each character once and in order, and each word in its
   place. There's a cut wherever no word crosses.
 - *Opening.* A stretch is open exactly when two of its divisions give different wording.
@@ -183,41 +219,64 @@ output are only tested, except where a rule says otherwise.
   for those: a row with a line matches nothing, or a row matches a stretch that can't have its
   wording. The line that's named is such a row's.
 - *The finished text.* Your input is split into sentences and what lies between them with nothing
-  lost, and putting it together again changes only the sentences. That every line that isn't blank
-  is taken as a sentence, with the right number, is only tested.
+  lost, and putting it together again changes only the sentences.
 - *Grouping.* Each row of the plain worksheet is counted once in the grouped one, and keeps its
   wording. Repeats that all have the same wording, or are all undecided, get one row. A shared row
   counts just the repeats with its wording, and any other repeat has its own row, with a different
-  wording filled in. That repeats still share a row when there are such exceptions is only tested.
+  wording filled in.
 - *A stretch's layout.* Every path through its cards is a division, and none comes to a dead end.
   The middle line is the chosen division, and an open stretch has a path for every other. No two
   cards overlap.
 - *The page's layout.* The spaces set aside for stretches, headings and lines of text don't overlap,
-  and are within the page. Splitting a sentence into rows keeps each stretch once and in order. It's
-  only tested that every sentence and row is then put on the page, that rows fit `--width`, and that
-  each drawing stays in its space.
+  and are within the page. Splitting a sentence into rows keeps each stretch once and in order.
 
-**Only tested**
+## What's only tested
 
-- The SVG itself. Tests read it back, and compare it with a slow model that lists every division of
-  1,500 small samples. They follow its lines across rows and sentences at four page widths, look for
-  the mark on each missing character (on detours too), and check its costs and counts. They also
-  check that no row, panel, card or text covers another or runs off the page.
-- Which division wins a tie, which side a detour goes on, which words are orange, the other wordings
-  that are listed, and the count of a stretch's divisions.
-- That the worksheet has a row for each open stretch, and that passing it back unedited changes
-  nothing. That's tried with generated choices on 3,000 small samples, and in every output with
-  commas, quotes and other odd characters.
-- The same for a grouped worksheet, as well as the order of its rows, which wording is shared, and
-  that filling in a row decides the stretches that it counts and no others.
-- Reading the dictionary, the choices, the sentences and the options. That includes empty rows and
-  spaces around cells.
-- That the command uses the default cost when `--unknown-cost` is left out, and that `--clean` puts
-  each sentence's conversion in its place.
-- `--text`, and saving. That a worksheet spares what a file held is tried on generated contents,
-  through links, and with two runs at once. If another program writes the file in the instant before
-  it's replaced, that can still be lost.
+- *Reading.* Tests cover the reading of the options, the dictionary, the choices and the sentences,
+  including empty rows and spaces around cells. They check that every line that isn't blank is taken
+  as a sentence, with the right number. Splitting text into characters is tried on flags, joined
+  emoji and other hard cases.
+- *Putting the steps together.* Tests run the whole command, to check that each step's result is
+  passed to the next. That includes using the default cost when `--unknown-cost` is left out, and
+  putting each sentence's conversion in its place for `--clean`.
+- *The picture.* Tests read the SVG back, and compare it with a slow model that lists every division
+  of 1,500 small samples. They follow its lines across rows and sentences at four page widths, look
+  for the mark on each missing character (on detours too), and check its costs and counts. They also
+  check that every sentence and row is put on the page, that rows fit `--width`, that each drawing
+  stays in its space, and that no row, panel, card or text covers another or runs off the page.
+- *Ties, sides and colors.* Tests check which division wins a tie, which side a detour goes on,
+  which words are orange, which other wordings are listed, and the count of a stretch's divisions.
+- *The worksheet.* Tests check that it has a row for each open stretch, and that passing it back
+  unedited changes nothing. That's tried with generated choices on 3,000 small samples, and in every
+  output with commas, quotes and other odd characters.
+- *The grouped worksheet.* The same is tested for it. So are the order of its rows, which wording is
+  shared, that repeats still share a row when there are exceptions, and that filling in a row
+  decides the stretches that it counts and no others.
+- *Writing and saving.* Tests cover `--text`, and what `-o` may replace. That a worksheet spares
+  what a file held is tried on generated contents, through links, and with two runs at once. If
+  another program writes the file in the instant before it's replaced, that can still be lost.
 
-The width of text is estimated, by both the program and the tests, since your browser picks the
-fonts. An unusually wide glyph, such as Ⅷ, 〰 or an Indic conjunct in some fonts, can still run over
-its card or the page's edge.
+## Working on the code
+
+`stet test` runs the tests, and `stet prove` proves the claims. .ci/run has the full check, and
+NOTES.md has the rules that a change has to keep. These are the modules in src/, in the order that
+the work goes through them:
+
+| Step | Modules |
+|-|-|
+| Run the command | main, failure |
+| Read the files | inputs, spreadsheet, dictionary, cost, manuscript, mistakes |
+| Find the words and the stretches | lattice, gaps, cutting |
+| Choose a division, and see whether a stretch opens | reading, cheapest, routing, wording, blame |
+| Apply the choices | choices, spelling |
+| Write text or a worksheet | report, rivals, worksheet, worksheet_rows, repeats |
+| Draw the picture | detours, lanes, figure, measure, drawing, legend, page |
+| Save the result | saving |
+
+A claim is next to its code, with the spec functions that say what it means. Every lemma is in
+src/proofs/, where nothing runs.
+
+A module's tests are in the .tests file of the same name, and src/end_to_end/ tests the whole
+command on a simulated machine. The scripts in test/ run the built program. The slow model in
+model.tests, the SVG readers in viewer.tests and test/picture.py, and the spec functions repeat some
+of the program's work on purpose. Keep them apart from it, so that one slip can't change both.

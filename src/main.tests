@@ -59,6 +59,8 @@ test "README.md's walk from the worksheet to the finished text" with scenarios {
     expect run_command("words in --worksheet -o sheet") == CommandResult {}
     written = read_file("sheet") else panic("it was saved")
     write_file("sheet", written.replace("\n4,16,工程序号码,,", "\n4,16,工程序号码,工程序號碼,"))
+    checked = run_command("words in --choices sheet --text").stdout
+    expect checked.contains("\n  工程序号码: 工程序號碼 (decided) | 工程式號碼 (-1)\n")
     expect run_command("words in --choices sheet --clean") == CommandResult {
       stdout: """
         病人體內存在病毒。
@@ -68,5 +70,19 @@ test "README.md's walk from the worksheet to the finished text" with scenarios {
 
         """,
     }
+  })
+}
+
+test "README.md's grouped worksheet" with scenarios {
+  with_tool(() => {
+    expect run_command("words --worksheet --group", input: "内存不足。\n占用内存。\n")
+      == CommandResult {
+        stdout: """
+          \u{feff}line,character,source,wording,options,context,count
+          ,,内存,,記憶體 | 內存 (+6),【内存】不足。,2
+          2,1,占用,,佔用 | 占用 (+5.5),【占用】内存。,1
+
+          """,
+      }
   })
 }
