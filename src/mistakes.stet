@@ -1,7 +1,7 @@
 // What can be wrong with the dictionary or the choices.
 import csv
 
-// `line` is where the row starts in its file.
+// `line` is where the mistake is in its file, counted from 1.
 pub data Invalid { line: Int, problem: Problem }
 
 pub type Problem =
