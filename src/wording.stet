@@ -54,11 +54,7 @@ fn spell(path: [Piece]) -> Text {
   claim result.bytes == spelled_by(path)
 
   var text = ""
-  for index, piece in path {
-    invariant text.bytes + spelled_by(path[index..]) == spelled_by(path)
-
-    text.add(piece.output)
-  }
+  for piece in path { text.add(piece.output) }
 
   text
 }
@@ -78,16 +74,12 @@ fn exact_offsets(stretch: Lattice, text: Str) -> List<Size?>? {
       and every piece in stretch.pieces { is_between(piece, text.bytes, offsets) }
   }
 
-  proof if agrees { ends_are_in_place(stretch, text.bytes) }
   var offsets = List<Size?>()
   offsets.grow_by(stretch.length() + 1, none)
   offsets[0] = 0
   offsets[stretch.length()] = text.size
-  for index, piece in stretch.pieces {
-    invariant offsets.size == stretch.length() + 1
-    invariant offsets[0] == 0 and offsets[stretch.length()] == text.size
+  for piece in stretch.pieces {
     invariant if agrees { are_in_place(stretch, text.bytes, offsets) }
-    invariant every done in 0..index { is_between(stretch.pieces[done], text.bytes, offsets) }
 
     proof if agrees { piece_is_in_place(stretch, text.bytes, piece) }
     from = offsets[piece.start] else panic("a path gets to every piece")

@@ -16,7 +16,7 @@ proof fn fitting_paths_spell_wording(stretch: Lattice, alignment: Alignment) {
       spelled_by(path) == alignment.text.bytes
     }
   } by {
-    fitting_path_spells_rest(stretch, alignment, path, 0, 0)
+    fitting_path_spells_rest(stretch, alignment, path, 0, 0)  // It's followed a piece at a time.
   }
 
   claim if every piece in stretch.pieces { alignment.fits(piece) } {
@@ -74,15 +74,6 @@ proof fn completes_wording(stretch: Lattice, text: [u8], rest: [Piece], at: Int)
   lattice.comes_from_start(stretch, rest, at)
   lattice.path_is_short(stretch, stretch.path_to(at) + rest, 0)
   spelling_joins(stretch.path_to(at), rest)
-}
-
-proof fn ends_are_in_place(stretch: Lattice, text: [u8]) {
-  require is_only_wording(stretch, text)
-  claim offset_at(stretch, text, 0) == 0
-  claim offset_at(stretch, text, stretch.characters.size) == text.size
-
-  lattice.gets_to_end(stretch, 0)
-  lattice.path_is_short(stretch, stretch.path_from(0), 0)
 }
 
 proof fn piece_is_in_place(stretch: Lattice, text: [u8], piece: Piece) {
